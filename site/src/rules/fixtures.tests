@@ -1,0 +1,13 @@
+// Maps for the tests of the rules.
+import random
+import ./cell { Cell }
+import ./grid { cell_count, place_at }
+
+pub const middle = place_at(11, 7)
+
+pub fn flat(ground: Int) -> List<Cell> { List.filled(cell_count, Cell { ground }) }
+
+pub fn rough(seed: u16, lowest: Int, highest: Int) -> List<Cell> {
+  var rng = random.new(seed)
+  List.filled_by(cell_count, _ => Cell { ground: lowest + rng.below(highest - lowest + 1) })
+}

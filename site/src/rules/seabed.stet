@@ -1,0 +1,106 @@
+// The whole map, and the only code that can change it.
+import ./cell { Cell, Units, eruption_heat }
+import ./cooling
+import ./flow
+import ./grid { Place, are_adjacent, cell_count, neighbors }
+
+pub type Seabed { pub readonly cells: List<Cell> }
+  claim @cells.size == cell_count
+
+pub fn Seabed.new(take cells: List<Cell>) -> Seabed {
+  require cells.size == cell_count
+
+  Seabed { cells }
+}
+
+// All the lava on the map, molten or hard.
+pub spec fn Seabed.units(self) -> Int { @cells.sum(cell => cell.units()) }
+
+pub fn Seabed.is_cool(self) -> Bool { @cells.all(cell => cell.is_cool()) }
+
+// The ground is as it was, and every cell still has all the rock that it had.
+pub spec fn keeps_rock(before: [Cell], after: [Cell]) -> Bool {
+  before.size == after.size and every at in 0..before.size {
+    after[at].ground == before[at].ground and after[at].rock >= before[at].rock
+  }
+}
+
+spec fn is_no_hotter(cells: [Cell], limit: Int) -> Bool {
+  every at in 0..cells.size { cells[at].heat <= limit }
+}
+
+pub fn Seabed.pour(edit self, place: Place, amount: Units) {
+  require amount > 0
+  claim @units() == old @units() + amount
+  claim keeps_rock(old @cells, @cells)
+
+  @cells[place] = @cells[place].with_lava(amount, eruption_heat)
+}
+
+pub fn Seabed.tick(edit self) {
+  claim @units() == old @units()
+  claim keeps_rock(old @cells, @cells)
+
+  // The highest heat on the map always falls, so nobody waits for ever for the lava to cool.
+  claim every limit in 1..=eruption_heat {
+    if is_no_hotter(old @cells, limit) { is_no_hotter(@cells, limit - 1) }
+  }
+
+  claim if is_no_hotter(@cells, 0) { @is_cool() }
+
+  @flow()
+  @cool()
+}
+
+fn Seabed.flow(edit self) {
+  claim @units() == old @units()
+  claim keeps_rock(old @cells, @cells)
+  claim every limit: Int {
+    if is_no_hotter(old @cells, limit) { is_no_hotter(@cells, limit) }
+  }
+
+  for spill in flow.plan(@cells) {
+    invariant @units() == old @units()
+
+    // An earlier spill may have leveled this slope.
+    if flow.can_run(@cells[spill.from], @cells[spill.to]) {
+      @spill(spill.from, spill.to, spill.amount)
+    }
+  }
+}
+
+// Moves up to `wanted` units, and never so many that the slope would turn the other way.
+fn Seabed.spill(edit self, from: Place, to: Place, wanted: Int) {
+  claim @units() == old @units()
+  claim keeps_rock(old @cells, @cells)
+  claim if @cells != old @cells {
+    are_adjacent(from, to)
+      and old @cells[from].height() > old @cells[to].height()
+      and @cells[from].height() >= @cells[to].height()
+      and @cells[to].lava > old @cells[to].lava
+  }
+
+  claim every at in 0..cell_count { at == from or at == to or @cells[at] == (old @cells)[at] }
+
+  (source, target) = (@cells[from], @cells[to])
+  amount = min(min(wanted, source.lava), (source.height() - target.height()) / 2)
+  if amount <= 0 or not neighbors(from).has(to) { return }
+  @cells[from] = Cell { ..source, lava: source.lava - amount }
+  @cells[to] = target.with_lava(amount, source.heat)
+}
+
+fn Seabed.cool(edit self) {
+  claim @units() == old @units()
+  claim keeps_rock(old @cells, @cells)
+  claim every at in 0..cell_count {
+    0 < @cells[at].heat < old @cells[at].heat or @cells[at].is_cool()
+  }
+
+  // Every loss is worked out from the same moment, so that the order of the cells doesn't matter.
+  before = copy @cells
+  for place in 0..cell_count {
+    invariant @units() == old @units()
+
+    @cells[place] = @cells[place].cooled(cooling.heat_loss(before, place))
+  }
+}

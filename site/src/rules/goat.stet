@@ -1,0 +1,75 @@
+// The goat's try at the crossing.
+import ./footing { is_chain, is_footing, step_height }
+import ./grid { Place, cell_count, center, neighbors }
+import ./seabed { Seabed }
+import ./survey
+
+pub data SteepStep { from: Place, to: Place, height: Int }
+
+// If the goat can't cross, its path ends as near to the goal as it can get, and `steep_steps` has
+// every step that kept it off some other dry ground.
+pub data Trek { path: List<Place>, has_crossed: Bool, steep_steps: List<SteepStep> = [] }
+
+pub fn Trek.steps(self) -> Int { @path.size - 1 }
+
+pub fn try_crossing(seabed: Seabed, start: Place, goal: Place) -> Trek {
+  // The goat crosses whenever there's a chain, and no chain is shorter than its path.
+  claim every chain: List<Place> {
+    if is_chain(seabed, chain, start, goal) {
+      result.has_crossed and result.path.size <= chain.size
+    }
+  }
+
+  claim if result.has_crossed { is_chain(seabed, result.path, start, goal) }
+
+  // Even when it can't cross, it never steps into the sea, onto hot rock or off a cliff.
+  claim result.path == [start]
+    or (result.path.last() is some(end) and is_chain(seabed, result.path, start, end))
+
+  distances = survey.distances_from(seabed, start)
+  prove every chain: List<Place> {
+    if is_chain(seabed, chain, start, goal) {
+      distances[goal] is some(distance) and distance < chain.size
+    }
+  } by {
+    survey.no_chain_is_shorter(seabed, distances, chain, start, goal)
+  }
+
+  if distances[goal] is not none {
+    return Trek { path: survey.path_to(seabed, distances, start, goal), has_crossed: true }
+  }
+
+  end = closest_reached(distances, goal) else return Trek { path: [start], has_crossed: false }
+  path = survey.path_to(seabed, distances, start, end)
+  Trek { path, has_crossed: false, steep_steps: steep_steps(seabed, distances) }
+}
+
+fn closest_reached(distances: [Int?], goal: Place) -> Place? {
+  require distances.size == cell_count
+  claim if result is some(place) { distances[place] is not none }
+
+  var reached = List<Place>()
+  for place in 0..cell_count {
+    if distances[place] is not none { reached.push(place) }
+  }
+
+  reached.min_by(place => (center(place) - center(goal)).length())
+}
+
+fn steep_steps(seabed: Seabed, distances: [Int?]) -> List<SteepStep> {
+  var steps = List<SteepStep>()
+  for from in 0..cell_count {
+    if distances[from] is none { continue }
+    for to in neighbors(from) {
+      if distances[to] is none and is_footing(seabed.cells[to]) {
+        steps.push(SteepStep {
+          from,
+          to,
+          height: step_height(seabed.cells[from], seabed.cells[to]),
+        })
+      }
+    }
+  }
+
+  steps
+}

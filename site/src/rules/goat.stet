@@ -12,19 +12,23 @@ pub data Trek { path: List<Place>, has_crossed: Bool, steep_steps: List<SteepSte
 
 pub fn Trek.steps(self) -> Int { @path.size - 1 }
 
-pub fn try_crossing(seabed: Seabed, start: Place, goal: Place) -> Trek {
-  // The goat crosses whenever there's a chain, and no chain is shorter than its path.
-  claim every chain: List<Place> {
-    if is_chain(seabed, chain, start, goal) {
-      result.has_crossed and result.path.size <= chain.size
-    }
+// The goat crosses whenever there's a chain, and no chain is shorter than its path. Even when it
+// can't cross, it never steps into the sea, onto hot rock or off a cliff.
+pub spec fn is_best_try(seabed: Seabed, trek: Trek, start: Place, goal: Place) -> Bool {
+  is_shortest = every chain: List<Place> {
+    if is_chain(seabed, chain, start, goal) { trek.has_crossed and trek.path.size <= chain.size }
   }
 
-  claim if result.has_crossed { is_chain(seabed, result.path, start, goal) }
+  if trek.has_crossed {
+    return is_shortest and is_chain(seabed, trek.path, start, goal)
+  }
 
-  // Even when it can't cross, it never steps into the sea, onto hot rock or off a cliff.
-  claim result.path == [start]
-    or (result.path.last() is some(end) and is_chain(seabed, result.path, start, end))
+  end = trek.path.last() else return false
+  is_shortest and (trek.path == [start] or is_chain(seabed, trek.path, start, end))
+}
+
+pub fn try_crossing(seabed: Seabed, start: Place, goal: Place) -> Trek {
+  claim is_best_try(seabed, result, start, goal)
 
   distances = survey.distances_from(seabed, start)
   prove every chain: List<Place> {

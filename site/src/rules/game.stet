@@ -1,0 +1,110 @@
+// One try at one crossing, from the first throw to the goat's verdict. Time passes in ticks.
+import ./aim { Aim }
+import ./cell { Units }
+import ./goat { Trek, is_best_try, try_crossing }
+import ./grid { Place }
+import ./level { Level, goat_home }
+import ./seabed { Seabed, keeps_rock }
+
+pub const ticks_per_hop = 2
+
+// A blob in the air. It lands when it has flown for all of its `flight_ticks`.
+pub data Blob { units: Int, landing: Place, flight_ticks: Int, ticks_flown: Int = 0 }
+  where units > 0
+
+pub type Stage = building | cooling | walking(trek: Trek, ticks: Int) | judged(trek: Trek)
+
+pub type Game {
+  pub readonly level: Level,
+  pub readonly seabed: Seabed,
+  pub readonly reserve: Units,
+  pub readonly blobs: List<Blob> = [],
+  pub readonly stage: Stage = :building,
+}
+  // Every unit of lava is in the volcano, in the air or on the map.
+  claim @reserve + @blobs.sum(blob => blob.units) + @seabed.units() == @level.supply
+  // While the goat is out, nothing can land on it, and its path is right for the map as it is now.
+  claim match @stage {
+    :walking(trek, _) | :judged(trek) =>
+      @blobs.is_empty() and is_best_try(@seabed, trek, goat_home, @level.goal)
+    else => true
+  }
+
+pub fn Game.new(level: Level) -> Game {
+  Game { level, seabed: Seabed(level.cells()), reserve: level.supply }
+}
+
+pub fn Game.verdict(self) -> Trek? {
+  if @stage is :judged(trek) { trek } else { none }
+}
+
+// A goat that was sent too early comes home when the next blob is thrown.
+pub fn Game.can_throw(self) -> Bool {
+  @reserve > 0 and (@stage is :building or (@stage is :judged(trek) and not trek.has_crossed))
+}
+
+// The last blob is whatever is left, if that's less than the size that was chosen.
+pub fn Game.throw(edit self, aim: Aim) {
+  claim identical(@seabed, old @seabed)
+  claim if old @can_throw() {
+    @reserve == max(0, old @reserve - aim.size.units)
+  } else {
+    identical(self, old self)
+  }
+
+  claim if old @reserve > 0 and @reserve == 0 { @stage is :cooling }
+
+  if not @can_throw() { return }
+  units = min(aim.size.units, @reserve)
+  blob = Blob { units, landing: aim.landing(), flight_ticks: 6 + aim.strength / 20 }
+  @reserve -= units
+  @blobs.push(blob)
+  @stage = if @reserve == 0 { :cooling } else { :building }
+}
+
+// The goat sets out as soon as everything has landed and cooled.
+pub fn Game.call_goat(edit self) {
+  claim identical(@seabed, old @seabed)
+
+  if @stage is :building { @stage = :cooling }
+}
+
+pub fn Game.is_still(self) -> Bool { @blobs.is_empty() and @seabed.is_cool() }
+
+// Returns the blobs that have just landed.
+pub fn Game.tick(edit self) -> List<Blob> {
+  claim keeps_rock(old @seabed.cells, @seabed.cells)
+  claim if old @is_still() and old @stage is :cooling { @stage is :walking(_, _) }
+
+  if @is_still() or @stage is :walking(_, _) | :judged(_) {
+    @move_goat()
+    return []
+  }
+
+  var flying = List<Blob>(), landed = List<Blob>()
+  for at, blob in @blobs {
+    invariant flying.sum(blob => blob.units) + @seabed.units()
+      == @blobs[..at].sum(blob => blob.units) + old @seabed.units()
+    invariant keeps_rock(old @seabed.cells, @seabed.cells)
+
+    if blob.ticks_flown + 1 < blob.flight_ticks {
+      flying.push(Blob { ..blob, ticks_flown: blob.ticks_flown + 1 })
+    } else {
+      @seabed.pour(blob.landing, blob.units)
+      landed.push(blob)
+    }
+  }
+
+  @blobs = flying
+  @seabed.tick()
+  landed
+}
+
+fn Game.move_goat(edit self) {
+  @stage = match @stage {
+    :cooling if @blobs.is_empty() => :walking(try_crossing(@seabed, goat_home, @level.goal), 0)
+    :walking(trek, ticks) if ticks < trek.steps() * ticks_per_hop => :walking(trek, ticks + 1)
+    :walking(trek, _) => :judged(trek)
+    else => return
+  }
+}

@@ -16,5 +16,5 @@ pub fn rough(seed: u16, lowest: Int, highest: Int) -> List<Cell> {
 // Two low shores, with three columns of sea between them that are 2 deep.
 pub fn strait(supply: Int) -> Level {
   chart = "aaaaaa222aaaaaaaaaaaaaa".repeat(rows)
-  Level { name: "Strait", hint: "", chart, goal: place_at(10, 9), supply }
+  Level { name: "Strait", hint: "", chart, goal: place_at(10, 9), supply, par: 1, broad_goal: 1 }
 }

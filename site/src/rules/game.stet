@@ -19,6 +19,7 @@ pub type Game {
   pub readonly seabed: Seabed,
   pub readonly reserve: Units,
   pub readonly blobs: List<Blob> = [],
+  pub readonly throws: Int = 0,
   pub readonly stage: Stage = :building,
 }
   // Every unit of lava is in the volcano, in the air or on the map.
@@ -37,6 +38,8 @@ pub fn Game.new(level: Level) -> Game {
 pub fn Game.verdict(self) -> Trek? {
   if @stage is :judged(trek) { trek } else { none }
 }
+
+pub fn Game.is_won(self) -> Bool { @stage is :judged(trek) and trek.has_crossed }
 
 // A goat that was sent too early comes home when the next blob is thrown.
 pub fn Game.can_throw(self) -> Bool {
@@ -59,6 +62,7 @@ pub fn Game.throw(edit self, aim: Aim) {
   blob = Blob { units, landing: aim.landing(), flight_ticks: 6 + aim.strength / 20 }
   @reserve -= units
   @blobs.push(blob)
+  @throws += 1
   @stage = if @reserve == 0 { :cooling } else { :building }
 }
 

@@ -11,7 +11,15 @@ const volcano_height = 99
 
 // A chart has a mark for each cell. A digit is the depth of the sea, a letter is the height of the
 // land, from 1 for "a" upward, and "^" is the volcano.
-pub data Level { name: Text, hint: Text, chart: Text, goal: Place, supply: Units }
+pub data Level {
+  name: Text,
+  hint: Text,
+  chart: Text,
+  goal: Place,
+  supply: Units,
+  par: Int,         // The most throws that earn a star.
+  broad_goal: Int,  // The fewest broad columns that earn one.
+}
 
 pub fn Level.cells(self) -> List<Cell> {
   claim result.sum(cell => cell.units()) == 0

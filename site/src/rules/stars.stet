@@ -1,0 +1,23 @@
+// The three stars that a crossing can earn.
+import ./cell { sea_level }
+import ./game { Game }
+import ./seabed { Seabed }
+
+pub type Star = crossing | par | masonry
+
+// Lava always cools slowly on land, so only columns that were raised from the sea count.
+pub fn broad_columns(seabed: Seabed) -> Int {
+  seabed.cells.count(
+    cell => cell.grain == :broad and cell.ground <= sea_level < cell.solid_height()
+  )
+}
+
+pub fn earned(game: Game) -> List<Star> {
+  claim result.is_empty() == not game.is_won()
+
+  if not game.is_won() { return [] }
+  var stars: List<Star> = [:crossing]
+  if game.throws <= game.level.par { stars.push(:par) }
+  if broad_columns(game.seabed) >= game.level.broad_goal { stars.push(:masonry) }
+  stars
+}

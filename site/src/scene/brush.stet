@@ -1,0 +1,77 @@
+// What each part of the picture needs to draw itself, and the shapes that they share.
+import browser
+import math { tau }
+import ../rules/grid { Point }
+import ./camera { Camera }
+import ./color { Color }
+
+// A cell's corners, measured from its center.
+pub const corners = List.filled_by(6, at => Point.at_angle((F64(at) + 0.5) * tau / 6.0) * 0.5774)
+
+pub data Brush { pen: CanvasRenderingContext2D, camera: Camera, seconds: F64 }
+
+// A number from 0 to 1 that looks random, but is always the same for the same seed.
+pub fn scatter(seed: Int) -> F64 { ((F64(seed) * 12.9898).sin() * 43758.5453).floor_mod(1.0) }
+
+pub fn xy(x: F64, y: F64) -> Point { Point { x, y } }
+
+pub fn Brush.hexagon(self, middle: Point, size: F64 = 1.0) -> List<Point> {
+  corners.map(corner => middle + @camera.offset(corner * size))
+}
+
+fn Brush.trace(self, points: [Point]) {
+  @pen.begin_path()
+  for point in points { @pen.line_to(point.x, point.y) }
+}
+
+pub fn Brush.fill(self, points: [Point], color: Str) {
+  @trace(points)
+  @pen.fill_style = color
+  @pen.fill()
+}
+
+pub fn Brush.line(self, points: [Point], color: Str, width: F64, is_closed: Bool = false) {
+  @trace(points)
+  if is_closed { @pen.close_path() }
+  @pen.stroke_style = color
+  @pen.line_width = width
+  @pen.stroke()
+}
+
+pub fn Brush.oval(self, middle: Point, radii: Point, color: Str, tilt: F64 = 0.0) {
+  @pen.begin_path()
+  @pen.ellipse(middle.x, middle.y, radii.x, radii.y, tilt, 0, tau)
+  @pen.fill_style = color
+  @pen.fill()
+}
+
+pub fn Brush.disc(self, middle: Point, radius: F64, color: Str) {
+  @oval(middle, xy(radius, radius), color)
+}
+
+// A disc that fades to nothing at its edge.
+pub fn Brush.glow(self, middle: Point, radius: F64, color: Color, opacity: F64) {
+  light = @pen.create_radial_gradient(middle.x, middle.y, 0, middle.x, middle.y, radius)
+  light.add_color_stop(0, color.css(opacity: opacity))
+  light.add_color_stop(0.45, color.css(opacity: opacity * 0.35))
+  light.add_color_stop(1, color.css(opacity: 0.0))
+  @pen.fill_style = light
+  @pen.fill_rect(middle.x - radius, middle.y - radius, radius * 2.0, radius * 2.0)
+}
+
+// Fills a band across the canvas with colors that blend from its top to its bottom.
+pub fn Brush.band(self, top: F64, bottom: F64, stops: [(F64, Str)]) {
+  blend = @pen.create_linear_gradient(0, top, 0, bottom)
+  for (share, color) in stops { blend.add_color_stop(share, color) }
+  @pen.fill_style = blend
+  @pen.fill_rect(0, top, @camera.size.x, bottom - top)
+}
+
+// Draws a figure in units of one cell, measured from its foot.
+pub fn Brush.figure(self, foot: Point, draw: fn()) {
+  @pen.save()
+  @pen.translate(foot.x, foot.y)
+  @pen.scale(@camera.scale, @camera.scale)
+  draw()
+  @pen.restore()
+}

@@ -1,0 +1,54 @@
+// Fits the map to the canvas, seen from above at a slant. On a wide canvas the road runs from left
+// to right, and on a tall one it runs from top to bottom.
+import ../rules/cell { Cell }
+import ../rules/grid { Place, Point, cell_count, center }
+
+// The sea is drawn halfway up a unit, so that it's plain whether a cell is awash or dry.
+pub const waterline = 0.5
+
+// These are in cells.
+const map_middle = Point { x: 11.25, y: 6.06 }
+const map_length = 24.4
+const map_breadth = 13.4
+const unit_height = 0.15
+
+// Water looks shallower than it is, which also keeps each cell close to the surface above it.
+const refraction = 0.45
+
+// The pixels at the top that are left for the sky and the heading.
+const least_sky = 130.0
+
+// `scale` is the width of a cell in pixels, and `slant` is how much the ground is foreshortened.
+pub data Camera { size: Point, middle: Point, scale: F64, slant: F64, is_tall: Bool }
+
+pub fn Camera.new(width: F64, height: F64) -> Camera {
+  is_tall = height > width
+  (across, down) = if is_tall { (map_breadth, map_length) } else { (map_length, map_breadth) }
+  room = height - min(least_sky, height * 0.25)
+  scale = min(width / across, room / (down * 0.6 + 0.5))
+  slant = ((room / scale - 0.5) / down).clamp(0.6, 0.74)
+  map_height = (down * slant + 0.5) * scale
+  middle = Point { x: width / 2.0, y: height - map_height / 2.0 - (room - map_height) * 0.35 }
+  Camera { size: Point { x: width, y: height }, middle, scale, slant, is_tall }
+}
+
+// Turns a distance on the ground into a distance on the screen.
+pub fn Camera.offset(self, along: Point) -> Point {
+  turned = if @is_tall { Point { x: -along.y, y: along.x } } else { along }
+  Point { x: turned.x, y: turned.y * @slant } * @scale
+}
+
+pub fn Camera.project(self, point: Point, height: F64) -> Point {
+  above = height - waterline
+  lift = if above < 0.0 { above * refraction } else { above }
+  @middle + @offset(point - map_middle) - Point { y: lift * unit_height * @scale }
+}
+
+pub fn Camera.horizon(self) -> F64 { @project(Point {}, waterline).y - @scale * 0.6 }
+
+pub fn Camera.back_to_front(self) -> List<Place> {
+  var places = List<Place>()
+  for place in 0..cell_count { places.push(place) }
+  if @is_tall { places.sort_by(place => center(place).x) }
+  places
+}

@@ -1,0 +1,77 @@
+// The volcano, which has a face.
+import browser
+import math { pi }
+import ../rules/grid { Point, center }
+import ../rules/level
+import ./brush { Brush, xy }
+import ./color { hex }
+
+const foot_height = 2.0
+
+// How far the crater is above the foot, in cells.
+const stature = 1.95
+
+fn foot(brush: Brush) -> Point { brush.camera.project(center(level.volcano), foot_height) }
+
+pub fn draw(brush: Brush) {
+  squash = 0.012 * (brush.seconds * 1.8).sin()
+  brush.figure(foot(brush), () => {
+    brush.pen.scale(1.0 + squash * 0.4, 1.0 - squash)
+    draw_smoke(brush)
+    draw_cone(brush.pen)
+    draw_crater(brush)
+    draw_face(brush)
+  })
+}
+
+fn draw_smoke(brush: Brush) {
+  for puff in 0..9 {
+    age = (brush.seconds * 0.14 + F64(puff) / 9.0).floor_mod(1.0)
+    at = xy(age * age * 1.3 + 0.12 * (F64(puff) * 2.0).sin(), -stature - age * 1.6)
+    brush.disc(at, 0.16 + age * 0.36, hex(0xcdb6c6).css(opacity: 0.3 * (1.0 - age)))
+  }
+}
+
+fn draw_cone(pen: CanvasRenderingContext2D) {
+  slopes = pen.create_linear_gradient(-1.4, 0, 1.4, -0.5)
+  slopes.add_color_stop(0, "#3b2c3f")
+  slopes.add_color_stop(0.55, "#6d4c55")
+  slopes.add_color_stop(1, "#ad7463")
+  pen.fill_style = slopes
+  pen.begin_path()
+  pen.move_to(-0.52, -stature)
+  pen.quadratic_curve_to(-0.8, -0.7, -1.5, 0.05)
+  pen.bezier_curve_to(-1.3, 0.85, 1.3, 0.85, 1.5, 0.05)
+  pen.quadratic_curve_to(0.8, -0.7, 0.52, -stature)
+  pen.fill()
+}
+
+fn draw_crater(brush: Brush) {
+  middle = xy(0.0, -stature)
+  brush.oval(middle, xy(0.54, 0.2), "#3a2532")
+  for (x, length) in [(-0.3, 0.34), (-0.04, 0.26), (0.26, 0.46)] {
+    brush.line([middle + xy(x, 0.08), middle + xy(x * 1.2, length)], "#ff7a24", 0.13)
+  }
+
+  brush.oval(middle, xy(0.45, 0.15), "#ff7a24")
+  brush.oval(middle, xy(0.3, 0.08), "#ffd75e")
+  brush.glow(middle, 1.2, hex(0xff8a30), 0.42 + 0.06 * (brush.seconds * 3.0).sin())
+}
+
+fn draw_face(brush: Brush) {
+  is_blinking = brush.seconds.floor_mod(4.3) > 4.15
+  for x in [-0.22, 0.38] {
+    eye = xy(x, -0.82)
+    brush.oval(xy(x * 1.75 - 0.06, -0.48), xy(0.16, 0.09), "#ff7d6a66")
+    if is_blinking {
+      brush.line([eye - xy(0.14, 0.0), eye + xy(0.14, 0.0)], "#241723", 0.05)
+    } else {
+      brush.oval(eye, xy(0.17, 0.2), "#fff6ea")
+      brush.disc(eye + xy(0.06, 0.02), 0.095, "#241723")
+    }
+  }
+
+  smile =
+    List.filled_by(9, at => xy(0.08, -0.56) + Point.at_angle(pi * (0.18 + 0.08 * F64(at))) * 0.22)
+  brush.line(smile, "#241723", 0.055)
+}

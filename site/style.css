@@ -2,7 +2,17 @@
 
 @palette { color: #ff7a24; gray: cool }
 
-body { background: #0c1a2e }
+:root {
+  --radius: 10px;
+  --font-heading: "Iowan Old Style", "Palatino Linotype", Georgia, serif;
+  --night: #0c1a2e;
+  --line: #ffffff1f;
+  --ember: #ff8a1e;
+  --gold: #ffd75e;
+  --mist: #aab9cf;
+}
+
+body { background: var(--night) }
 
 main {
   display: grid;
@@ -16,4 +26,20 @@ canvas {
   position: absolute;
   width: 100%;
   height: 100%;
+  touch-action: none;
+  user-select: none;
+}
+
+canvas.aiming { cursor: crosshair }
+
+.dock {
+  display: grid;
+  gap: 0.5rem;
+  padding: 0.6rem 1.25rem 0.9rem;
+  background: var(--night);
+  border-top: 1px solid var(--line);
+}
+
+@media (max-width: 640px), (max-height: 500px) {
+  .dock { padding: 0.4rem 0.75rem 0.6rem; gap: 0.3rem }
 }

@@ -1,10 +1,59 @@
-import test_tabs { css, open_tab, wait }
+import test_tabs { wait }
+import ./rules/grid { Point }
+import ./playing { click_at, color_at, open_game, point_at, sea, spot, text_of }
 
-test "the page paints a sea under an evening sky" with test_tabs {
-  tab = open_tab("/")
-  tab.resize(1280, 800)
-  wait(100ms)
-  (sky, sea) = (tab.color_at(css("canvas"), 640.0, 2.0), tab.color_at(css("canvas"), 640.0, 500.0))
-  expect sky.b > sky.g and sky.b < 90
-  expect sea.g > sea.r + 50
+with test_tabs
+
+test "a click turns a patch of sea into glowing lava, and then into gray rock" {
+  tab = open_game()
+  (bed, top) = (spot(tab, 12, 8, -2), spot(tab, 12, 8, 3))
+  water = color_at(tab, top)
+  expect water.g > water.r + 50
+
+  point_at(tab, bed)
+  expect text_of(tab, "#direction, #strength") == "10° right|41%"
+  click_at(tab, bed)
+  expect text_of(tab, "#reserve") == "240 of 270"
+  tab.type("Strength", "0")
+  wait(2s)
+  lava = color_at(tab, top)
+  expect lava.r > 240 and lava.b < 170
+  wait(7s)
+  rock = color_at(tab, top)
+  expect (rock.r - rock.g).abs() < 15 and rock.b > rock.r
+}
+
+test "the sliders and the size set up a throw" {
+  tab = open_game()
+  tab.type("Direction", "-30")
+  tab.type("Strength", "35")
+  expect text_of(tab, "#target, #direction, #strength") == "Target: 9 deep|30° left|35%"
+  tab.click("Whopper, 70 units")
+  tab.click("Lob")
+  tab.click("Spit, 10 units")
+  tab.click("Lob")
+  expect text_of(tab, "#reserve") == "190 of 270"
+}
+
+test "nothing is thrown at the sky or the volcano, or by a drag that leaves the sea" {
+  tab = open_game()
+  click_at(tab, Point { x: 550.0, y: 100.0 })
+  click_at(tab, spot(tab, 2, 6, 2))
+  point_at(tab, spot(tab, 12, 8, -2))
+  tab.pointer_down()
+  tab.point_at(sea, 550.0, 690.0)
+  tab.pointer_up()
+  expect text_of(tab, "#reserve") == "270 of 270"
+}
+
+test "on a phone, a finger drags to aim and lifts to throw, and a second finger is ignored" {
+  tab = open_game(width: 390, height: 800)
+  (first, second) = (spot(tab, 8, 8, -2), spot(tab, 12, 8, -2))
+  tab.finger_down(sea, first.x, first.y)
+  tab.finger_move(sea, second.x, second.y)
+  tab.finger_down(sea, first.x, first.y, finger: 2)
+  tab.finger_up(finger: 2)
+  expect text_of(tab, "#reserve, #strength") == "270 of 270|41%"
+  tab.finger_up()
+  expect text_of(tab, "#reserve, #strength") == "240 of 270|41%"
 }

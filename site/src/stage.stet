@@ -1,16 +1,29 @@
-// The canvas, and the loop that keeps it moving.
+// The canvas, the loop that keeps it moving, and aiming with the pointer.
 import browser
-import ./scene/brush { Brush }
+import ./scene/brush { Brush, xy }
 import ./scene/camera { Camera }
-import ./scene/picture
+import ./scene/picture { Picture }
 import ./session
+import ./words
+
+// A hidden tab gets no frames, so a longer gap than this counts as a pause.
+const longest_frame_ms = 250.0
+
+// The pointer that's pressed on the sea, and will throw when it's lifted.
+var held_pointer: Int? = none
 
 fn animate(canvas: HTMLCanvasElement) {
   pen = canvas.get_context("2d") else return
+  var picture = Picture(session.game)
+  var last_frame = await Window.next_frame()
   loop {
     now = await Window.next_frame()
-    camera = fit(canvas, pen)
-    picture.draw(Brush { pen, camera, seconds: now / 1000.0 }, session.game)
+    seconds = min(now - last_frame, longest_frame_ms) / 1000.0
+    last_frame = now
+    session.advance(seconds)
+    picture.advance(session.game, seconds)
+    brush = Brush { pen, camera: fit(canvas, pen), seconds: now / 1000.0 }
+    picture.draw(brush, session.game, session.aim, session.tick_share)
   }
 }
 
@@ -28,10 +41,45 @@ fn fit(canvas: HTMLCanvasElement, pen: CanvasRenderingContext2D) -> Camera {
   Camera(width, height)
 }
 
+// Returns false, and leaves the aim alone, if the pointer isn't on a cell that can be hit.
+fn aim_at(event: PointerEvent) -> Bool {
+  if not (0.0 <= event.x < event.width and 0.0 <= event.y < event.height) { return false }
+  camera = Camera(event.width, event.height)
+  place = camera.place_under(xy(event.x, event.y), session.game.seabed.cells) else return false
+  aim = session.aim.toward(place)
+  if aim.landing() != place { return false }
+  session.set_aim(aim)
+  true
+}
+
+fn press(event: PointerEvent) {
+  if event.button != 0 or is_extra(event) { return }
+  @held_pointer = event.id
+  _ = aim_at(event)
+}
+
+fn lift(event: PointerEvent) {
+  if @held_pointer != event.id { return }
+  @held_pointer = none
+  if aim_at(event) { session.throw() }
+}
+
+fn is_extra(event: PointerEvent) -> Bool { @held_pointer is some(held) and held != event.id }
+
 pub view Sea() {
+  live target = session.aim.landing()
+
   <canvas
     role="img"
     aria-label="The sea between the volcano and the next island"
+    class.aiming={session.game.can_throw()}
     on.mount={await animate(element)}
+    on.pointerdown={press(event)}
+    on.pointermove={if not is_extra(event) { _ = aim_at(event) }}
+    on.pointerup={lift(event)}
+    on.pointercancel={if not is_extra(event) { @held_pointer = none }}
   ></canvas>
+  <p id="target" class="sr-only" aria-live="polite">
+    "Target: {words.describe(session.game.seabed.cells[@target])}"
+  </p>
 }

@@ -30,6 +30,7 @@ pub data Cell {
 pub fn Cell.solid_height(self) -> Int { @ground + @rock }
 pub fn Cell.height(self) -> Int { @ground + @rock + @lava }
 pub fn Cell.is_dry(self) -> Bool { @height() > sea_level }
+pub fn Cell.has_lava_or_rock(self) -> Bool { @rock > 0 or @lava > 0 }
 pub fn Cell.is_cool(self) -> Bool { @lava == 0 and @heat == 0 }
 
 // All the lava that has reached this cell and stayed, whether it's molten or hard.

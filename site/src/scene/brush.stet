@@ -38,6 +38,34 @@ pub fn Brush.line(self, points: [Point], color: Str, width: F64, is_closed: Bool
   @pen.stroke()
 }
 
+// A solid whose top is `rim`, which runs clockwise. Its walls are `fall` pixels high, and are lit
+// from the right.
+pub fn Brush.prism(self, rim: [Point], fall: F64, walls: Color, top: Color) {
+  down = xy(0.0, fall)
+  for at, right in rim {
+    left = rim[(at + 1) % rim.size]
+    faces_viewer = right.x - left.x > 0.5
+    if not faces_viewer { continue }
+    light = 0.7 + 0.3 * (left.y - right.y) / (left - right).length()
+    @fill([right, left, left + down, right + down], (walls * light).css())
+  }
+
+  @fill(rim, top.css())
+}
+
+// A few words on a rounded tag.
+pub fn Brush.tag(self, middle: Point, text: Str, color: Str) {
+  @pen.font = "600 13px system-ui, sans-serif"
+  @pen.text_align = :center
+  @pen.text_baseline = :middle
+  reach = xy(@pen.measure_text(text).width / 2.0 - 2.0, 0.0)
+  margin = reach.x + 12.0
+  at = xy(max(margin, min(middle.x, @camera.size.x - margin)), middle.y)
+  @line([at - reach, at + reach], color, 21.0)
+  @pen.fill_style = "#fff8ec"
+  @pen.fill_text(text, at.x, at.y + 1.0)
+}
+
 pub fn Brush.oval(self, middle: Point, radii: Point, color: Str, tilt: F64 = 0.0) {
   @pen.begin_path()
   @pen.ellipse(middle.x, middle.y, radii.x, radii.y, tilt, 0, tau)

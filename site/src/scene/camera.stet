@@ -1,7 +1,8 @@
 // Fits the map to the canvas, seen from above at a slant. On a wide canvas the road runs from left
 // to right, and on a tall one it runs from top to bottom.
 import ../rules/cell { Cell }
-import ../rules/grid { Place, Point, cell_count, center }
+import ../rules/grid { Place, Point, cell_count, center, row_spacing }
+import ./looks { Look }
 
 // The sea is drawn halfway up a unit, so that it's plain whether a cell is awash or dry.
 pub const waterline = 0.5
@@ -51,4 +52,23 @@ pub fn Camera.back_to_front(self) -> List<Place> {
   for place in 0..cell_count { places.push(place) }
   if @is_tall { places.sort_by(place => center(place).x) }
   places
+}
+
+// The cell whose top or wall shows at a point on the screen.
+pub fn Camera.place_under(self, pointer: Point, cells: [Cell]) -> Place? {
+  @back_to_front().last_where(place => {
+    height = Look(cells[place]).height
+    top = @project(center(place), height)
+    bottom = @project(center(place), if height > waterline { waterline } else { height })
+
+    // A wall goes on a little way under the sea, down to the cell in front.
+    closest = Point { x: top.x, y: pointer.y.clamp(top.y, bottom.y + @scale * 0.7) }
+    @is_in_hexagon(pointer - closest)
+  })
+}
+
+fn Camera.is_in_hexagon(self, from_middle: Point) -> Bool {
+  (across, down) = (from_middle.x.abs() / @scale, from_middle.y.abs() / (@scale * @slant))
+  (east, south) = if @is_tall { (down, across) } else { (across, down) }
+  max(east, east / 2.0 + south * row_spacing) <= 0.501
 }

@@ -1,30 +1,74 @@
 // Paints one frame, from the back to the front.
+import browser
+import ../rules/aim { Aim }
 import ../rules/game { Game }
-import ../rules/level
+import ../rules/grid { Place, cell_count, center }
+import ./basalt
 import ./brush { Brush }
+import ./camera { waterline }
+import ./color { hex }
 import ./land
+import ./looks { Look, glide }
 import ./sea
 import ./sky
+import ./throws
 import ./volcano
 
-pub fn draw(brush: Brush, game: Game) {
+// What the picture remembers from one frame to the next. None of it affects the game.
+pub type Picture { looks: List<Look> }
+
+pub fn Picture.new(game: Game) -> Picture {
+  Picture { looks: game.seabed.cells.map(cell => Look(cell)) }
+}
+
+pub fn Picture.advance(edit self, game: Game, seconds: F64) {
+  glide(edit @looks, game.seabed.cells, seconds)
+}
+
+// `tick_share` is how much of the time to the next tick has passed.
+pub fn Picture.draw(self, brush: Brush, game: Game, aim: Aim, tick_share: F64) {
   order = brush.camera.back_to_front()
-  cells = game.seabed.cells
   sky.draw(brush)
+  @draw_sea(brush, game, order)
+  @draw_land(brush, game, order, tick_share)
+  @draw_firelight(brush)
+  if game.can_throw() { throws.draw_aim(brush, aim, game.seabed.cells, @looks) }
+  for blob in game.blobs {
+    throws.draw_blob(brush, blob, @looks[blob.landing].height, tick_share)
+  }
+}
+
+fn Picture.draw_sea(self, brush: Brush, game: Game, order: [Place]) {
   sea.draw_depths(brush)
-  for place in order { sea.draw_bed(brush, place, F64(cells[place].height())) }
+  for place in order {
+    sea.draw_bed(brush, place, game.seabed.cells[place], @looks[place])
+  }
+
   sea.draw_surface(brush)
   for place in order {
-    if cells[place].is_dry() { sea.draw_foam(brush, place) }
+    if @looks[place].height > waterline { sea.draw_foam(brush, place) }
   }
+}
 
-  volcano_front = order.last_where(place => cells[place].is_volcano)
+fn Picture.draw_land(self, brush: Brush, game: Game, order: [Place], tick_share: F64) {
+  volcano_front = order.last_where(place => game.seabed.cells[place].is_volcano)
   for place in order {
-    cell = cells[place]
-    if cell.is_dry() {
-      land.draw_ground(brush, place, if cell.is_volcano { 2 } else { cell.ground })
-    }
-
-    if place == volcano_front { volcano.draw(brush) }
+    (cell, look) = (game.seabed.cells[place], @looks[place])
+    if look.height <= waterline { continue }
+    land.draw_ground(brush, place, cell)
+    if cell.has_lava_or_rock() { basalt.draw(brush, place, cell, look) }
+    if place == volcano_front { volcano.draw(brush, game, tick_share) }
   }
+}
+
+fn Picture.draw_firelight(self, brush: Brush) {
+  brush.pen.global_composite_operation = :lighter
+  for place in 0..cell_count {
+    look = @looks[place]
+    if look.heat < 0.25 { continue }
+    at = brush.camera.project(center(place), look.height)
+    brush.glow(at, brush.camera.scale * 1.4, hex(0xff4a10), (look.heat - 0.25) * 0.36)
+  }
+
+  brush.pen.global_composite_operation = :source_over
 }

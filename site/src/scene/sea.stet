@@ -5,10 +5,12 @@ import ../rules/grid { Place, center, columns, row_spacing, rows }
 import ./brush { Brush, scatter, xy }
 import ./camera { waterline }
 import ./color { Color, hex }
+import ./looks { Look }
 import ./sky
 
 const deep = hex(0x0c2c4b)
 const middling = hex(0x14728a)
+const sunken_rock = hex(0x24405c)
 const shallow = hex(0x7fdcc0)
 
 pub fn draw_depths(brush: Brush) {
@@ -17,17 +19,13 @@ pub fn draw_depths(brush: Brush) {
 }
 
 // Draws the part of a cell that's under water.
-pub fn draw_bed(brush: Brush, place: Place, height: F64) {
-  sunk = min(height, waterline)
-  color = deep.mixed(water_color(-sunk) * (0.97 + 0.06 * scatter(place)), clearness(place))
+pub fn draw_bed(brush: Brush, place: Place, cell: Cell, look: Look) {
+  sunk = min(look.height, waterline)
+  water = water_color(-sunk) * (0.97 + 0.06 * scatter(place))
+  bed = if cell.has_lava_or_rock() { water.mixed(sunken_rock, 0.5) } else { water }
+  color = deep.mixed(bed, clearness(place)).mixed(look.glow(), min(look.heat * 1.8, 0.9))
   top = brush.camera.project(center(place), sunk)
-  for drop in [0.3, 0.15] {
-    brush.fill(
-      brush.hexagon(top + xy(0.0, drop * brush.camera.scale)),
-      color.mixed(deep, 0.3).css(),
-    )
-  }
-
+  brush.fill(brush.hexagon(top + xy(0.0, 0.33 * brush.camera.scale)), color.mixed(deep, 0.3).css())
   brush.fill(brush.hexagon(top, size: 0.985), color.css())
 }
 

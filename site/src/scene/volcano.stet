@@ -1,26 +1,31 @@
 // The volcano, which has a face.
 import browser
 import math { pi }
+import ../rules/game { Game }
 import ../rules/grid { Point, center }
 import ../rules/level
 import ./brush { Brush, xy }
 import ./color { hex }
-
-const foot_height = 2.0
+import ./looks { volcano_foot }
 
 // How far the crater is above the foot, in cells.
 const stature = 1.95
 
-fn foot(brush: Brush) -> Point { brush.camera.project(center(level.volcano), foot_height) }
+fn foot(brush: Brush) -> Point { brush.camera.project(center(level.volcano), volcano_foot) }
 
-pub fn draw(brush: Brush) {
-  squash = 0.012 * (brush.seconds * 1.8).sin()
+pub fn crater(brush: Brush) -> Point { foot(brush) - xy(0.0, stature * brush.camera.scale) }
+
+pub fn draw(brush: Brush, game: Game, tick_share: F64) {
+  // It breathes, and wobbles for a few ticks after each throw.
+  effort = game.blobs.last().map(blob => max(0.0, 1.0 - (F64(blob.ticks_flown) + tick_share) / 5.0))
+    else 0.0
+  squash = 0.012 * (brush.seconds * 1.8).sin() + 0.14 * effort * (effort * 11.0).sin()
   brush.figure(foot(brush), () => {
     brush.pen.scale(1.0 + squash * 0.4, 1.0 - squash)
     draw_smoke(brush)
     draw_cone(brush.pen)
     draw_crater(brush)
-    draw_face(brush)
+    draw_face(brush, is_straining: effort > 0.2)
   })
 }
 
@@ -41,7 +46,7 @@ fn draw_cone(pen: CanvasRenderingContext2D) {
   pen.begin_path()
   pen.move_to(-0.52, -stature)
   pen.quadratic_curve_to(-0.8, -0.7, -1.5, 0.05)
-  pen.bezier_curve_to(-1.3, 0.85, 1.3, 0.85, 1.5, 0.05)
+  pen.bezier_curve_to(-1.15, 0.72, 1.15, 0.72, 1.5, 0.05)
   pen.quadratic_curve_to(0.8, -0.7, 0.52, -stature)
   pen.fill()
 }
@@ -58,8 +63,8 @@ fn draw_crater(brush: Brush) {
   brush.glow(middle, 1.2, hex(0xff8a30), 0.42 + 0.06 * (brush.seconds * 3.0).sin())
 }
 
-fn draw_face(brush: Brush) {
-  is_blinking = brush.seconds.floor_mod(4.3) > 4.15
+fn draw_face(brush: Brush, is_straining: Bool = false) {
+  is_blinking = is_straining or brush.seconds.floor_mod(4.3) > 4.15
   for x in [-0.22, 0.38] {
     eye = xy(x, -0.82)
     brush.oval(xy(x * 1.75 - 0.06, -0.48), xy(0.16, 0.09), "#ff7d6a66")
@@ -69,6 +74,10 @@ fn draw_face(brush: Brush) {
       brush.oval(eye, xy(0.17, 0.2), "#fff6ea")
       brush.disc(eye + xy(0.06, 0.02), 0.095, "#241723")
     }
+  }
+
+  if is_straining {
+    return brush.oval(xy(0.08, -0.38), xy(0.12, 0.15), "#241723")
   }
 
   smile =

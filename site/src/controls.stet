@@ -1,0 +1,72 @@
+// The controls along the bottom of the page.
+import icons { Icon }
+import ./rules/aim { Aim, BlobSize }
+import ./session
+import ./words
+
+pub view Controls() {
+  <div class="controls">
+    <Reserve/>
+    <Sizes/>
+    <Sliders/>
+    <div class="actions">
+      <button class="primary" disabled={not session.game.can_throw()} on.click={session.throw()}>
+        <Icon name={icons.flame}/>"Lob"
+      </button>
+    </div>
+  </div>
+}
+
+view Reserve() {
+  (reserve, supply) = (session.game.reserve, session.game.level.supply)
+
+  <div class="reserve">
+    <p class="caption">"Lava left" <b id="reserve">"{reserve} of {supply}"</b></p>
+    <div class="tank"><div style.width="{reserve * 100 / supply}%"></div></div>
+  </div>
+}
+
+view Sizes() {
+  <div class="sizes" role="group" aria-label="Size">
+    for size in BlobSize.all {
+      <button
+        class="plain"
+        aria-label="{size.label}, {size.units} units"
+        aria-pressed={session.aim.size == size}
+        on.click={session.set_aim(Aim { ..session.aim, size })}
+      >
+        <span class="blob blob-{size.name}"></span>
+        <span>{size.label}<small>"{size.units} units"</small></span>
+      </button>
+    }
+  </div>
+}
+
+view Sliders() {
+  <div class="sliders">
+    <label>
+      <span class="caption">
+        "Direction" <b id="direction">{words.direction(session.aim.direction)}</b>
+      </span>
+      <input
+        type="range"
+        aria-label="Direction"
+        min="-90"
+        max="90"
+        value={session.aim.direction}
+        on.input={session.set_aim(Aim { ..session.aim, direction: value })}
+      />
+    </label>
+    <label>
+      <span class="caption">"Strength" <b id="strength">"{session.aim.strength}%"</b></span>
+      <input
+        type="range"
+        aria-label="Strength"
+        min="0"
+        max="100"
+        value={session.aim.strength}
+        on.input={session.set_aim(Aim { ..session.aim, strength: value })}
+      />
+    </label>
+  </div>
+}

@@ -1,0 +1,33 @@
+// Helpers for the tests that play the game in a browser.
+import test_tabs { BrowserTab, TestColor, css, open_blank_tab, wait }
+import ./rules/grid { Point, center, place_at }
+import ./scene/camera { Camera }
+
+pub const sea = css("canvas")
+
+pub fn open_game(width: Int = 1100, height: Int = 700) -> BrowserTab {
+  tab = open_blank_tab()
+  tab.resize(width, height)
+  tab.set_frame_rate(4)
+  tab.visit("/")
+  wait(500ms)
+  tab
+}
+
+pub fn text_of(tab: BrowserTab, selector: Str) -> Text { tab.texts(css(selector)).join("|") }
+
+// Where the top of a cell is on the canvas, if it has the given height.
+pub fn spot(tab: BrowserTab, column: Int, row: Int, height: Int) -> Point {
+  box = tab.bounding_box(sea)
+  Camera(box.width, box.height).project(center(place_at(column, row)), F64(height))
+}
+
+pub fn color_at(tab: BrowserTab, at: Point) -> TestColor { tab.color_at(sea, at.x, at.y) }
+
+pub fn point_at(tab: BrowserTab, at: Point) { tab.point_at(sea, at.x, at.y) }
+
+pub fn click_at(tab: BrowserTab, at: Point) {
+  point_at(tab, at)
+  tab.pointer_down()
+  tab.pointer_up()
+}

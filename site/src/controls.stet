@@ -13,6 +13,9 @@ pub view Controls() {
       <button class="primary" disabled={not session.game.can_throw()} on.click={session.throw()}>
         <Icon name={icons.flame}/>"Lob"
       </button>
+      <button disabled={session.game.stage is not :building} on.click={session.call_goat()}>
+        <Icon name={icons.flag}/>"Send the goat"
+      </button>
     </div>
   </div>
 }

@@ -1,5 +1,6 @@
 // Helpers for the tests that play the game in a browser.
 import test_tabs { BrowserTab, TestColor, css, open_blank_tab, wait }
+import ./rules/aim { Aim, BlobSize }
 import ./rules/grid { Point, center, place_at }
 import ./scene/camera { Camera }
 
@@ -30,4 +31,21 @@ pub fn click_at(tab: BrowserTab, at: Point) {
   point_at(tab, at)
   tab.pointer_down()
   tab.pointer_up()
+}
+
+// Throws by the sliders, since the rock that's already there may hide the cell from a pointer.
+pub fn lob(tab: BrowserTab, column: Int, row: Int, size: BlobSize) {
+  aim = Aim {}.toward(place_at(column, row))
+  tab.type("Direction", "{aim.direction}")
+  tab.type("Strength", "{aim.strength}")
+  tab.click("{size.label}, {size.units} units")
+  tab.click("Lob")
+}
+
+pub fn bridge_the_shallows(tab: BrowserTab) {
+  lob(tab, 13, 7, :large)
+  lob(tab, 6, 8, :small)
+  wait(7s)
+  lob(tab, 9, 8, :large)
+  lob(tab, 17, 7, :large)
 }

@@ -1,4 +1,5 @@
 // The game that's being played, and everything that the player can do to it.
+import extra/undo { History }
 import ./rules/aim { Aim }
 import ./rules/game { Game }
 import ./rules/levels { levels }
@@ -11,12 +12,35 @@ pub var aim = Aim { direction: 20, strength: 16 }
 // How much of the time to the next tick has passed, from 0 to 1.
 pub var tick_share = 0.0
 
+// This changes whenever the game is swapped for another, so that the picture can start afresh.
+pub var version = 0
+
+var history = History<Game>.new(max_steps: 100)
+
+pub live can_undo = @history.can_undo()
+pub live has_begun = @game.throws > 0 or @game.stage is not :building
+
 pub fn set_aim(aim: Aim) { @aim = aim }
 
 pub fn throw() {
   if not @game.can_throw() { return }
   if @game.is_still() { @tick_share = 0.0 }
+  @history.record(@game)
   @game.throw(@aim)
+}
+
+pub fn call_goat() { @game.call_goat() }
+
+// Takes back the last throw, or brings back the game from before starting over.
+pub fn take_back() {
+  if @history.undo(edit @game) { @version += 1 }
+}
+
+pub fn start_over() {
+  if not @has_begun { return }
+  @history.record(@game)
+  @game = Game(@game.level)
+  @version += 1
 }
 
 pub fn advance(seconds: F64) {

@@ -14,12 +14,17 @@ var held_pointer: Int? = none
 
 fn animate(canvas: HTMLCanvasElement) {
   pen = canvas.get_context("2d") else return
-  var picture = Picture(session.game)
+  var picture = Picture(session.game), version = session.version
   var last_frame = await Window.next_frame()
   loop {
     now = await Window.next_frame()
     seconds = min(now - last_frame, longest_frame_ms) / 1000.0
     last_frame = now
+    if version != session.version {
+      version = session.version
+      picture = Picture(session.game)
+    }
+
     session.advance(seconds)
     picture.advance(session.game, seconds)
     brush = Brush { pen, camera: fit(canvas, pen), seconds: now / 1000.0 }

@@ -1,6 +1,9 @@
 // How the page puts the state of the game into words.
 import ./rules/aim { Direction }
 import ./rules/cell { Cell }
+import ./rules/footing { step_limit }
+import ./rules/game { Game }
+import ./rules/goat { Trek }
 
 // Left and right are the volcano's own, as it faces the next island.
 pub fn direction(degrees: Direction) -> Text {
@@ -14,6 +17,24 @@ pub fn describe(cell: Cell) -> Text {
   if height == 0 { return "awash" }
   if height < 0 { return "{-height} deep" }
   if cell.rock > 0 { "{height} high, {cell.grain.name}" } else { "{height} high" }
+}
+
+pub fn report(game: Game) -> Text {
+  match game.stage {
+    :building if game.throws < 2 => game.level.hint
+    :building => "The goat sets out when the lava runs out. If the road looks ready, send it now."
+    :cooling => "The goat is waiting for the rock to cool…"
+    :walking(_, _) => "The goat is trying the crossing…"
+    :judged(trek) if trek.has_crossed =>
+      "The goat crossed in {trek.steps().with_noun("step", "steps")}!"
+    :judged(trek) if game.reserve > 0 => "{obstacle(trek)} Lob more lava to mend the road."
+    :judged(trek) => "{obstacle(trek)} The lava has run out."
+  }
+}
+
+fn obstacle(trek: Trek) -> Text {
+  if trek.steep_steps.is_empty() { return "The goat ran out of dry road." }
+  "The goat found no way on. The red steps are too steep, as its limit is {step_limit}."
 }
 
 expect [direction(-5), direction(0), direction(20)] == ["5° left", "ahead", "20° right"]

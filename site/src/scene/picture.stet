@@ -7,11 +7,13 @@ import ./basalt
 import ./brush { Brush }
 import ./camera { waterline }
 import ./color { hex }
+import ./goat
 import ./land
 import ./looks { Look, glide }
 import ./sea
 import ./sky
 import ./throws
+import ./trail
 import ./volcano
 
 // What the picture remembers from one frame to the next. None of it affects the game.
@@ -32,6 +34,7 @@ pub fn Picture.draw(self, brush: Brush, game: Game, aim: Aim, tick_share: F64) {
   @draw_sea(brush, game, order)
   @draw_land(brush, game, order, tick_share)
   @draw_firelight(brush)
+  if game.verdict() is some(trek) { trail.draw_steep_steps(brush, trek.steep_steps, @looks) }
   if game.can_throw() { throws.draw_aim(brush, aim, game.seabed.cells, @looks) }
   for blob in game.blobs {
     throws.draw_blob(brush, blob, @looks[blob.landing].height, tick_share)
@@ -52,12 +55,18 @@ fn Picture.draw_sea(self, brush: Brush, game: Game, order: [Place]) {
 
 fn Picture.draw_land(self, brush: Brush, game: Game, order: [Place], tick_share: F64) {
   volcano_front = order.last_where(place => game.seabed.cells[place].is_volcano)
+  hop = goat.current_hop(game, tick_share)
+  goat_front = order.last_where(place => place == hop.from or place == hop.to)
+  walked = trail.walked(game)
   for place in order {
     (cell, look) = (game.seabed.cells[place], @looks[place])
     if look.height <= waterline { continue }
     land.draw_ground(brush, place, cell)
     if cell.has_lava_or_rock() { basalt.draw(brush, place, cell, look) }
+    if walked.has(place) { trail.draw_footprint(brush, place, look) }
     if place == volcano_front { volcano.draw(brush, game, tick_share) }
+    if place == game.level.goal { goat.draw_flag(brush, place, look) }
+    if place == goat_front { goat.draw(brush, game, hop, @looks) }
   }
 }
 

@@ -1,0 +1,45 @@
+header {
+  position: absolute;
+  inset: 0 0 auto;
+  display: grid;
+  grid-template: "name goals tools" / 1fr auto 1fr;
+  gap: 0.35rem 1rem;
+  align-items: center;
+  padding: 0.8rem 1.25rem;
+  pointer-events: none;
+}
+
+hgroup { grid-area: name; display: block; white-space: nowrap }
+
+h1 {
+  margin: 0;
+  color: #ffb76b;
+  font: 700 0.72rem var(--font-sans);
+  letter-spacing: 0.14em;
+  text-transform: uppercase;
+}
+
+hgroup p { margin: 0; color: #fff6ea; font: 600 1.7rem/1.2 var(--font-heading) }
+
+.tools { grid-area: tools; display: flex; gap: 0.3rem; justify-self: end }
+
+.tools button {
+  width: 2.4rem;
+  height: 2.4rem;
+  min-height: 0;
+  padding: 0;
+  border: 1px solid var(--line);
+  border-radius: 50%;
+  background: #ffffff14;
+  pointer-events: auto;
+}
+
+.tools button:hover:enabled { background: #ffffff30 }
+
+@media (max-width: 640px), (max-height: 500px) {
+  header { padding: 0.5rem 0.75rem; column-gap: 0.25rem }
+  h1 { font-size: 0.6rem; letter-spacing: 0.06em }
+  hgroup p { font-size: 1.05rem }
+  .tools { gap: 0.15rem }
+  .tools button { width: 2rem; height: 2rem }
+}

@@ -1,0 +1,68 @@
+import test_tabs { TestColor, wait }
+import ./playing { bridge_the_shallows, click_at, color_at, lob, open_game, spot, text_of }
+import ./rules/grid { Point }
+
+with test_tabs
+
+const goat_white = TestColor { r: 255, g: 250, b: 240, a: 255 }
+const footprint_gold = TestColor { r: 255, g: 215, b: 94, a: 255 }
+
+// From the goat's feet to the middle of its body.
+const flank = Point { y: -16.0 }
+
+test "the goat waits for a finished road to cool, and then crosses it" {
+  set_time_limit(120s)
+  tab = open_game()
+  bridge_the_shallows(tab)
+  tab.click("Send the goat")
+  expect text_of(tab, "#report") == "The goat is waiting for the rock to cool…"
+  expect tab.is_disabled("Lob") and tab.is_disabled("Send the goat")
+  wait(9s)
+  expect text_of(tab, "#report") == "The goat is trying the crossing…"
+  click_at(tab, spot(tab, 12, 12, -4))
+  wait(5s)
+  expect text_of(tab, "#report, #reserve") == "The goat crossed in 17 steps!|50 of 270"
+}
+
+test "a goat that's sent too early walks to the shore, and comes home at the next throw" {
+  tab = open_game()
+  (home, shore) = (spot(tab, 3, 9, 2), spot(tab, 5, 8, 1))
+  tab.type("Direction", "-40")
+  tab.click("Send the goat")
+  wait(2s)
+  expect text_of(tab, "#report") == "The goat ran out of dry road. Lob more lava to mend the road."
+  expect color_at(tab, shore + flank) == goat_white and color_at(tab, home) == footprint_gold
+  lob(tab, 12, 2, :small)
+  wait(2s)
+  expect color_at(tab, home + flank) == goat_white and color_at(tab, shore + flank) != goat_white
+}
+
+test "the goat goes by itself when the lava runs out" {
+  set_time_limit(120s)
+  tab = open_game()
+  for column in [8, 10, 12, 14] { lob(tab, column, 1, :large) }
+  wait(12s)
+  expect text_of(tab, "#report, #reserve")
+    == "The goat ran out of dry road. The lava has run out.|0 of 270"
+  tab.click("Try again")
+  expect text_of(tab, "#reserve") == "270 of 270" and not tab.is_disabled("Lob")
+}
+
+test "Undo takes back one throw at a time, even in the air, and undoes starting over" {
+  tab = open_game()
+  expect tab.is_disabled("Undo") and tab.is_disabled("Start over")
+  lob(tab, 12, 8, :small)
+  wait(4s)
+  expect text_of(tab, "#target") == "Target: 2 high, slender"
+  lob(tab, 12, 8, :large)
+  tab.click("Undo")
+  wait(2s)
+  expect text_of(tab, "#target, #reserve") == "Target: 2 high, slender|260 of 270"
+  tab.click("Start over")
+  expect text_of(tab, "#target, #reserve") == "Target: 2 deep|270 of 270"
+  tab.click("Undo")
+  expect text_of(tab, "#reserve") == "260 of 270"
+  tab.click("Undo")
+  expect text_of(tab, "#target, #reserve") == "Target: 2 deep|270 of 270"
+    and tab.is_disabled("Undo")
+}

@@ -32,6 +32,17 @@ canvas {
 
 canvas.aiming { cursor: crosshair }
 
+.star { display: flex; align-items: center; color: #d5dcf0 }
+.star.lit { color: var(--gold) }
+.star.lit svg { fill: currentColor; animation: pop 0.7s ease-out }
+
+@keyframes pop {
+  from { transform: scale(3) rotate(-70deg) }
+}
+
+dialog { border: 1px solid var(--line); background: #12233c }
+dialog h2 { font: 600 1.5rem var(--font-heading) }
+
 .dock {
   display: grid;
   gap: 0.5rem;

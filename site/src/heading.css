@@ -21,6 +21,28 @@ h1 {
 
 hgroup p { margin: 0; color: #fff6ea; font: 600 1.7rem/1.2 var(--font-heading) }
 
+.goals {
+  grid-area: goals;
+  display: flex;
+  justify-content: center;
+  gap: 0.4rem;
+  margin: 0;
+  padding: 0;
+  list-style: none;
+}
+
+.goals li {
+  gap: 0.35rem;
+  margin: 0;
+  padding: 0.3rem 0.75rem;
+  border-radius: 2rem;
+  background: #0c102880;
+  font-size: 0.88rem;
+  white-space: nowrap;
+}
+
+.goals span { display: flex }
+
 .tools { grid-area: tools; display: flex; gap: 0.3rem; justify-self: end }
 
 .tools button {
@@ -36,10 +58,16 @@ hgroup p { margin: 0; color: #fff6ea; font: 600 1.7rem/1.2 var(--font-heading) }
 
 .tools button:hover:enabled { background: #ffffff30 }
 
+@media (max-width: 1080px) and (min-height: 501px), (max-width: 760px) {
+  header { grid-template: "name tools" "goals goals" / 1fr auto }
+}
+
 @media (max-width: 640px), (max-height: 500px) {
   header { padding: 0.5rem 0.75rem; column-gap: 0.25rem }
   h1 { font-size: 0.6rem; letter-spacing: 0.06em }
   hgroup p { font-size: 1.05rem }
+  .goals { flex-wrap: wrap; gap: 0.2rem }
+  .goals li { gap: 0.2rem; padding: 0.2rem 0.35rem; font-size: 0.66rem }
   .tools { gap: 0.15rem }
   .tools button { width: 2rem; height: 2rem }
 }

@@ -1,13 +1,16 @@
-// What's written across the sky: the crossing's name, and the tools.
+// What's written across the sky: the crossing's name, its goals and the tools.
 import icons { Icon }
+import ./rules/stars { Star }
 import ./session
+import ./words
 
-pub view Heading() {
+pub view Heading(on.show_crossings) {
   <header>
     <hgroup>
       <h1>"Lob a Lava Causeway"</h1>
       <p id="level">{session.game.level.name}</p>
     </hgroup>
+    <Goals/>
     <div class="tools">
       <button
         aria-label="Undo"
@@ -25,6 +28,24 @@ pub view Heading() {
       >
         <Icon name={icons.rotate_ccw}/>
       </button>
+      <button aria-label="Crossings" data-tip="Crossings" on.click={on.show_crossings()}>
+        <Icon name={icons.map}/>
+      </button>
     </div>
   </header>
+}
+
+view Goals() {
+  live earned = stars.earned(session.game)
+
+  <ul class="goals" aria-label="Stars to earn">
+    for star in Star.all {
+      <li class="star" class.lit={@earned.has(star)}>
+        <span role="img" aria-label={if @earned.has(star) { "Earned" } else { "Not earned" }}>
+          <Icon name={icons.star}/>
+        </span>
+        {words.goal(star, session.game)}
+      </li>
+    }
+  </ul>
 }

@@ -1,12 +1,15 @@
 // The game that's being played, and everything that the player can do to it.
 import extra/undo { History }
+import ./progress
 import ./rules/aim { Aim }
 import ./rules/game { Game }
+import ./rules/level { Level }
 import ./rules/levels { levels }
+import ./rules/stars
 
 const ticks_per_second = 8.0
 
-pub var game = Game(levels[0])
+pub var game = Game(levels.first_where(level => level.name == progress.last_level) else levels[0])
 pub var aim = Aim { direction: 20, strength: 16 }
 
 // How much of the time to the next tick has passed, from 0 to 1.
@@ -19,6 +22,20 @@ var history = History<Game>.new(max_steps: 100)
 
 pub live can_undo = @history.can_undo()
 pub live has_begun = @game.throws > 0 or @game.stage is not :building
+
+pub live next_level = {
+  at = levels.find_where(level => level.name == @game.level.name)
+    else panic("every game is of a listed level")
+  levels.get(at + 1)
+}
+
+pub fn open(level: Level) {
+  if level.name == @game.level.name { return }
+  progress.remember_level(level.name)
+  @history.clear()
+  @game = Game(level)
+  @version += 1
+}
 
 pub fn set_aim(aim: Aim) { @aim = aim }
 
@@ -47,6 +64,12 @@ pub fn advance(seconds: F64) {
   @tick_share += seconds * ticks_per_second
   while @tick_share >= 1.0 {
     @tick_share -= 1.0
-    _ = @game.tick()
+    tick()
   }
+}
+
+fn tick() {
+  if @game.verdict() is not none { return }
+  _ = @game.tick()
+  if @game.is_won() { progress.award(@game.level.name, stars.earned(@game)) }
 }

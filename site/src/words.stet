@@ -4,6 +4,7 @@ import ./rules/cell { Cell }
 import ./rules/footing { step_limit }
 import ./rules/game { Game }
 import ./rules/goat { Trek }
+import ./rules/stars { Star, broad_columns }
 
 // Left and right are the volcano's own, as it faces the next island.
 pub fn direction(degrees: Direction) -> Text {
@@ -17,6 +18,14 @@ pub fn describe(cell: Cell) -> Text {
   if height == 0 { return "awash" }
   if height < 0 { return "{-height} deep" }
   if cell.rock > 0 { "{height} high, {cell.grain.name}" } else { "{height} high" }
+}
+
+pub fn goal(star: Star, game: Game) -> Text {
+  match star {
+    :crossing => "Get the goat across"
+    :par => "{game.throws.with_noun("throw", "throws")}, par {game.level.par}"
+    :masonry => "{broad_columns(game.seabed)} of {game.level.broad_goal} broad columns"
+  }
 }
 
 pub fn report(game: Game) -> Text {

@@ -1,9 +1,11 @@
 // The three stars that a crossing can earn.
+import json { Json }
 import ./cell { sea_level }
 import ./game { Game }
 import ./seabed { Seabed }
 
 pub type Star = crossing | par | masonry
+pub Star is Json
 
 // Lava always cools slowly on land, so only columns that were raised from the sea count.
 pub fn broad_columns(seabed: Seabed) -> Int {
@@ -20,4 +22,11 @@ pub fn earned(game: Game) -> List<Star> {
   if game.throws <= game.level.par { stars.push(:par) }
   if broad_columns(game.seabed) >= game.level.broad_goal { stars.push(:masonry) }
   stars
+}
+
+// Stars add up over several tries, and a worse try takes none away.
+pub fn merged(kept: [Star], new: [Star]) -> List<Star> {
+  claim every star: Star { result.has(star) == (kept.has(star) or new.has(star)) }
+
+  Star.all.filter(star => kept.has(star) or new.has(star))
 }

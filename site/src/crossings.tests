@@ -1,0 +1,58 @@
+import test_tabs { wait }
+import ./playing { bridge_the_shallows, color_at, lob, open_game, spot, text_of }
+import ./rules/grid { Point }
+
+with test_tabs
+
+test "a win earns stars that outlast a reload, and leads to the next crossing" {
+  set_time_limit(180s)
+  tab = open_game()
+  bridge_the_shallows(tab)
+  tab.click("Send the goat")
+  wait(14s)
+  expect text_of(tab, ".goals .lit") == "Get the goat across|4 throws, par 5|6 of 6 broad columns"
+  tab.click("Next crossing")
+  expect text_of(tab, "#level, #reserve") == "Stepping Stones|300 of 300"
+    and tab.is_disabled("Undo")
+  tab.reload()
+  expect text_of(tab, "#level") == "Stepping Stones"
+  tab.click("Crossings")
+  expect tab.is_visible("The Shallows, 3 stars") and tab.is_visible("Stepping Stones, 0 stars")
+}
+
+test "a road that stops at the cliffs earns nothing, and the steep steps turn red" {
+  set_time_limit(180s)
+  tab = open_game()
+  tab.click("Crossings")
+  tab.click("White Cliffs, 0 stars")
+  for column in [7, 11, 14] { lob(tab, column, 8, :large) }
+  tab.click("Send the goat")
+  wait(1s)
+  cliff_top = spot(tab, 16, 7, 7) + Point { x: 15.0 }
+  expect color_at(tab, cliff_top).g > color_at(tab, cliff_top).r
+  wait(12s)
+  expect text_of(tab, "#report").contains("The red steps are too steep, as its limit is 2.")
+  expect color_at(tab, cliff_top).r > color_at(tab, cliff_top).g + 30
+  expect text_of(tab, ".goals .lit") == ""
+  tab.click("Crossings")
+  expect tab.is_visible("White Cliffs, 0 stars")
+}
+
+test "choosing the open crossing keeps its game, and another leaves the blobs behind" {
+  tab = open_game()
+  lob(tab, 12, 8, :large)
+  tab.click("Crossings")
+  tab.click("The Shallows, 0 stars")
+  expect text_of(tab, "#reserve") == "200 of 270"
+  tab.click("Crossings")
+  tab.click("The Trench, 0 stars")
+  wait(2s)
+  expect text_of(tab, "#target, #reserve") == "Target: 9 deep|420 of 420"
+}
+
+test "a save that makes no sense opens the first crossing" {
+  tab = open_game()
+  tab.store(:local, "causeway", each("nonsense", `{"level":"Atlantis"}`))
+  tab.reload()
+  expect text_of(tab, "#level") == "The Shallows"
+}

@@ -57,3 +57,11 @@ test "on a phone, a finger drags to aim and lifts to throw, and a second finger 
   tab.finger_up()
   expect text_of(tab, "#reserve, #strength") == "240 of 270|41%"
 }
+
+test "the sound stays off after a reload" {
+  tab = open_game()
+  expect tab.attribute("Sound", "aria-pressed") == "true"
+  tab.click("Sound")
+  tab.reload()
+  expect tab.attribute("Sound", "aria-pressed") == "false"
+}

@@ -2,6 +2,7 @@
 import icons { Icon }
 import ./rules/stars { Star }
 import ./session
+import ./sound
 import ./words
 
 pub view Heading(on.show_crossings) {
@@ -27,6 +28,14 @@ pub view Heading(on.show_crossings) {
         on.click={session.start_over()}
       >
         <Icon name={icons.rotate_ccw}/>
+      </button>
+      <button
+        aria-label="Sound"
+        data-tip="Sound"
+        aria-pressed={sound.is_on}
+        on.click={sound.toggle()}
+      >
+        <Icon name={if sound.is_on { icons.volume_2 } else { icons.volume_x }}/>
       </button>
       <button aria-label="Crossings" data-tip="Crossings" on.click={on.show_crossings()}>
         <Icon name={icons.map}/>

@@ -2,10 +2,11 @@
 import extra/undo { History }
 import ./progress
 import ./rules/aim { Aim }
-import ./rules/game { Game }
+import ./rules/game { Blob, Game, ticks_per_hop }
 import ./rules/level { Level }
 import ./rules/levels { levels }
 import ./rules/stars
+import ./sound
 
 const ticks_per_second = 8.0
 
@@ -44,6 +45,7 @@ pub fn throw() {
   if @game.is_still() { @tick_share = 0.0 }
   @history.record(@game)
   @game.throw(@aim)
+  sound.lob(@aim.size.units)
 }
 
 pub fn call_goat() { @game.call_goat() }
@@ -60,16 +62,23 @@ pub fn start_over() {
   @version += 1
 }
 
-pub fn advance(seconds: F64) {
+// Returns the blobs that landed in that time.
+pub fn advance(seconds: F64) -> List<Blob> {
+  var landed = List<Blob>()
   @tick_share += seconds * ticks_per_second
   while @tick_share >= 1.0 {
     @tick_share -= 1.0
-    tick()
+    if @game.verdict() is none { landed += tick() }
   }
+
+  landed
 }
 
-fn tick() {
-  if @game.verdict() is not none { return }
-  _ = @game.tick()
+fn tick() -> List<Blob> {
+  landed = @game.tick()
   if @game.is_won() { progress.award(@game.level.name, stars.earned(@game)) }
+  for blob in landed { sound.sizzle(blob.units) }
+  if @game.stage is :walking(_, ticks) and ticks % ticks_per_hop == 0 { sound.hoof() }
+  if @game.verdict() is some(trek) { sound.verdict(trek.has_crossed) }
+  landed
 }

@@ -25,9 +25,17 @@ fn animate(canvas: HTMLCanvasElement) {
       picture = Picture(session.game)
     }
 
-    session.advance(seconds)
-    picture.advance(session.game, seconds)
-    brush = Brush { pen, camera: fit(canvas, pen), seconds: now / 1000.0 }
+    landed = session.advance(seconds)
+    picture.advance(session.game, landed, seconds)
+
+    // For someone who prefers less motion, the scenery stands still and only the game moves.
+    is_calm = Window.matches_media("(prefers-reduced-motion: reduce)")
+    brush = Brush {
+      pen,
+      camera: fit(canvas, pen),
+      seconds: if is_calm { 0.0 } else { now / 1000.0 },
+    }
+
     picture.draw(brush, session.game, session.aim, session.tick_share)
   }
 }

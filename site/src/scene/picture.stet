@@ -1,7 +1,7 @@
 // Paints one frame, from the back to the front.
 import browser
 import ../rules/aim { Aim }
-import ../rules/game { Game }
+import ../rules/game { Blob, Game }
 import ../rules/grid { Place, cell_count, center }
 import ./basalt
 import ./brush { Brush }
@@ -12,18 +12,21 @@ import ./land
 import ./looks { Look, glide }
 import ./sea
 import ./sky
+import ./spray { Spray }
 import ./throws
 import ./trail
 import ./volcano
 
 // What the picture remembers from one frame to the next. None of it affects the game.
-pub type Picture { looks: List<Look> }
+pub type Picture { looks: List<Look>, spray: Spray = Spray() }
 
 pub fn Picture.new(game: Game) -> Picture {
   Picture { looks: game.seabed.cells.map(cell => Look(cell)) }
 }
 
-pub fn Picture.advance(edit self, game: Game, seconds: F64) {
+pub fn Picture.advance(edit self, game: Game, landed: [Blob], seconds: F64) {
+  @spray.advance(game.seabed.cells, seconds)
+  for blob in landed { @spray.splash(blob, game.seabed.cells[blob.landing]) }
   glide(edit @looks, game.seabed.cells, seconds)
 }
 
@@ -34,6 +37,7 @@ pub fn Picture.draw(self, brush: Brush, game: Game, aim: Aim, tick_share: F64) {
   @draw_sea(brush, game, order)
   @draw_land(brush, game, order, tick_share)
   @draw_firelight(brush)
+  @spray.draw(brush)
   if game.verdict() is some(trek) { trail.draw_steep_steps(brush, trek.steep_steps, @looks) }
   if game.can_throw() { throws.draw_aim(brush, aim, game.seabed.cells, @looks) }
   for blob in game.blobs {
@@ -48,6 +52,7 @@ fn Picture.draw_sea(self, brush: Brush, game: Game, order: [Place]) {
   }
 
   sea.draw_surface(brush)
+  @spray.draw_ripples(brush)
   for place in order {
     if @looks[place].height > waterline { sea.draw_foam(brush, place) }
   }

@@ -65,3 +65,15 @@ test "the sound stays off after a reload" {
   tab.reload()
   expect tab.attribute("Sound", "aria-pressed") == "false"
 }
+
+test "showing the heights lets the pointer reach the sea behind a cliff" {
+  tab = open_game()
+  tab.click("Crossings")
+  tab.click("White Cliffs, 0 stars")
+  behind = spot(tab, 17, 1, -1)
+  point_at(tab, behind)
+  expect text_of(tab, "#target") == "Target: 8 high"
+  tab.click("Show heights")
+  point_at(tab, behind)
+  expect text_of(tab, "#target") == "Target: 1 deep"
+}

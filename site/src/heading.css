@@ -57,6 +57,7 @@ hgroup p { margin: 0; color: #fff6ea; font: 600 1.7rem/1.2 var(--font-heading) }
 }
 
 .tools button:hover:enabled { background: #ffffff30 }
+.tools button[aria-pressed="true"] { color: var(--gold) }
 
 @media (max-width: 1080px) and (min-height: 501px), (max-width: 760px) {
   header { grid-template: "name tools" "goals goals" / 1fr auto }

@@ -3,6 +3,7 @@ import icons { Icon }
 import ./rules/stars { Star }
 import ./session
 import ./sound
+import ./stage
 import ./words
 
 pub view Heading(on.show_crossings) {
@@ -13,35 +14,19 @@ pub view Heading(on.show_crossings) {
     </hgroup>
     <Goals/>
     <div class="tools">
-      <button
-        aria-label="Undo"
-        data-tip="Undo"
-        disabled={not session.can_undo}
-        on.click={session.take_back()}
-      >
-        <Icon name={icons.undo_2}/>
-      </button>
-      <button
-        aria-label="Start over"
-        data-tip="Start over"
-        disabled={not session.has_begun}
-        on.click={session.start_over()}
-      >
-        <Icon name={icons.rotate_ccw}/>
-      </button>
-      <button
-        aria-label="Sound"
-        data-tip="Sound"
-        aria-pressed={sound.is_on}
-        on.click={sound.toggle()}
-      >
+      <Tool label="Undo" disabled={not session.can_undo} on.click={session.take_back()}><Icon name={icons.undo_2}/></Tool>
+      <Tool label="Start over" disabled={not session.has_begun} on.click={session.start_over()}><Icon name={icons.rotate_ccw}/></Tool>
+      <Tool label="Show heights" aria-pressed={stage.shows_heights} on.click={stage.toggle_heights()}><Icon name={icons.ruler}/></Tool>
+      <Tool label="Sound" aria-pressed={sound.is_on} on.click={sound.toggle()}>
         <Icon name={if sound.is_on { icons.volume_2 } else { icons.volume_x }}/>
-      </button>
-      <button aria-label="Crossings" data-tip="Crossings" on.click={on.show_crossings()}>
-        <Icon name={icons.map}/>
-      </button>
+      </Tool>
+      <Tool label="Crossings" on.click={on.show_crossings()}><Icon name={icons.map}/></Tool>
     </div>
   </header>
+}
+
+view Tool(label: Str, children: view(), ...button) {
+  <button aria-label={label} data-tip={label} ...>children()</button>
 }
 
 view Goals() {

@@ -2,6 +2,7 @@
 import browser
 import ./scene/brush { Brush, xy }
 import ./scene/camera { Camera }
+import ./scene/looks { eased }
 import ./scene/picture { Picture }
 import ./session
 import ./words
@@ -12,9 +13,15 @@ const longest_frame_ms = 250.0
 // The pointer that's pressed on the sea, and will throw when it's lifted.
 var held_pointer: Int? = none
 
+// Showing the heights also flattens the map, so that no cell is hidden behind a cliff.
+pub var shows_heights = false
+live relief = if @shows_heights { 0.15 } else { 1.0 }
+
+pub fn toggle_heights() { @shows_heights = not @shows_heights }
+
 fn animate(canvas: HTMLCanvasElement) {
   pen = canvas.get_context("2d") else return
-  var picture = Picture(session.game), version = session.version
+  var picture = Picture(session.game), version = session.version, shown_relief = @relief
   var last_frame = await Window.next_frame()
   loop {
     now = await Window.next_frame()
@@ -27,21 +34,21 @@ fn animate(canvas: HTMLCanvasElement) {
 
     landed = session.advance(seconds)
     picture.advance(session.game, landed, seconds)
-
-    // For someone who prefers less motion, the scenery stands still and only the game moves.
-    is_calm = Window.matches_media("(prefers-reduced-motion: reduce)")
-    brush = Brush {
-      pen,
-      camera: fit(canvas, pen),
-      seconds: if is_calm { 0.0 } else { now / 1000.0 },
-    }
-
+    shown_relief += (@relief - shown_relief) * eased(9.0, seconds)
+    (width, height) = fit(canvas, pen)
+    camera = Camera(width, height, relief: shown_relief)
+    brush = Brush { pen, camera, seconds: scenery_seconds(now) }
     picture.draw(brush, session.game, session.aim, session.tick_share)
   }
 }
 
+// For someone who prefers less motion, the scenery stands still and only the game moves.
+fn scenery_seconds(now: F64) -> F64 {
+  if Window.matches_media("(prefers-reduced-motion: reduce)") { 0.0 } else { now / 1000.0 }
+}
+
 // Gives the canvas a pixel for each of the screen's, up to a limit that keeps phones quick.
-fn fit(canvas: HTMLCanvasElement, pen: CanvasRenderingContext2D) -> Camera {
+fn fit(canvas: HTMLCanvasElement, pen: CanvasRenderingContext2D) -> (F64, F64) {
   (width, height) = (F64(max(1, canvas.client_width)), F64(max(1, canvas.client_height)))
   ratio = min(window.device_pixel_ratio, 2.0)
   (across, down) =
@@ -51,13 +58,13 @@ fn fit(canvas: HTMLCanvasElement, pen: CanvasRenderingContext2D) -> Camera {
   pen.set_transform(ratio, 0, 0, ratio, 0, 0)
   pen.line_cap = :round
   pen.line_join = :round
-  Camera(width, height)
+  (width, height)
 }
 
 // Returns false, and leaves the aim alone, if the pointer isn't on a cell that can be hit.
 fn aim_at(event: PointerEvent) -> Bool {
   if not (0.0 <= event.x < event.width and 0.0 <= event.y < event.height) { return false }
-  camera = Camera(event.width, event.height)
+  camera = Camera(event.width, event.height, relief: @relief)
   place = camera.place_under(xy(event.x, event.y), session.game.seabed.cells) else return false
   aim = session.aim.toward(place)
   if aim.landing() != place { return false }

@@ -20,9 +20,10 @@ const refraction = 0.45
 const least_sky = 130.0
 
 // `scale` is the width of a cell in pixels, and `slant` is how much the ground is foreshortened.
-pub data Camera { size: Point, middle: Point, scale: F64, slant: F64, is_tall: Bool }
+// `relief` is 1 when heights are drawn in full.
+pub data Camera { size: Point, middle: Point, scale: F64, slant: F64, relief: F64, is_tall: Bool }
 
-pub fn Camera.new(width: F64, height: F64) -> Camera {
+pub fn Camera.new(width: F64, height: F64, relief: F64 = 1.0) -> Camera {
   is_tall = height > width
   (across, down) = if is_tall { (map_breadth, map_length) } else { (map_length, map_breadth) }
   room = height - min(least_sky, height * 0.25)
@@ -30,7 +31,7 @@ pub fn Camera.new(width: F64, height: F64) -> Camera {
   slant = ((room / scale - 0.5) / down).clamp(0.6, 0.74)
   map_height = (down * slant + 0.5) * scale
   middle = Point { x: width / 2.0, y: height - map_height / 2.0 - (room - map_height) * 0.35 }
-  Camera { size: Point { x: width, y: height }, middle, scale, slant, is_tall }
+  Camera { size: Point { x: width, y: height }, middle, scale, slant, relief, is_tall }
 }
 
 // Turns a distance on the ground into a distance on the screen.
@@ -42,7 +43,7 @@ pub fn Camera.offset(self, along: Point) -> Point {
 pub fn Camera.project(self, point: Point, height: F64) -> Point {
   above = height - waterline
   lift = if above < 0.0 { above * refraction } else { above }
-  @middle + @offset(point - map_middle) - Point { y: lift * unit_height * @scale }
+  @middle + @offset(point - map_middle) - Point { y: lift * unit_height * @relief * @scale }
 }
 
 pub fn Camera.horizon(self) -> F64 { @project(Point {}, waterline).y - @scale * 0.6 }

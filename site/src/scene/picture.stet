@@ -8,6 +8,7 @@ import ./brush { Brush }
 import ./camera { waterline }
 import ./color { hex }
 import ./goat
+import ./heights
 import ./land
 import ./looks { Look, glide }
 import ./sea
@@ -38,6 +39,7 @@ pub fn Picture.draw(self, brush: Brush, game: Game, aim: Aim, tick_share: F64) {
   @draw_land(brush, game, order, tick_share)
   @draw_firelight(brush)
   @spray.draw(brush)
+  if brush.camera.relief < 0.6 { heights.draw(brush, game.seabed.cells, @looks) }
   if game.verdict() is some(trek) { trail.draw_steep_steps(brush, trek.steep_steps, @looks) }
   if game.can_throw() { throws.draw_aim(brush, aim, game.seabed.cells, @looks) }
   for blob in game.blobs {

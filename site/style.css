@@ -41,7 +41,10 @@ canvas.aiming { cursor: crosshair }
 }
 
 dialog { border: 1px solid var(--line); background: #12233c }
-dialog h2 { font: 600 1.5rem var(--font-heading) }
+dialog h2 { font: 600 1.5rem var(--font-heading); outline: none }
+dialog.help { width: min(40rem, 100vw - 1.5rem); max-width: none }
+dialog.help b { color: #ffb76b }
+
 
 .dock {
   display: grid;

@@ -3,16 +3,27 @@ import widgets/tooltips { Tooltips }
 import ./controls { Controls }
 import ./crossings { Crossings }
 import ./heading { Heading }
+import ./help { Help }
+import ./keys
 import ./report { Report }
 import ./stage { Sea }
 
-view Page() {
-  var is_choosing = false
+type Overlay = crossings | help
 
-  <main class="dark">
-    <div class="stage"><Sea/><Heading on.show_crossings={@is_choosing = true}/></div>
-    <div class="dock"><Report on.show_crossings={@is_choosing = true}/><Controls/></div>
-    if @is_choosing { <Crossings on.close={@is_choosing = false}/> }
+view Page() {
+  var overlay: Overlay? = none
+
+  <main class="dark" on.keydown={keys.press(event)}>
+    <div class="stage">
+      <Sea/>
+      <Heading on.show_crossings={@overlay = :crossings} on.show_help={@overlay = :help}/>
+    </div>
+    <div class="dock">
+      <Report on.show_crossings={@overlay = :crossings}/>
+      <Controls/>
+    </div>
+    if @overlay == :crossings { <Crossings on.close={@overlay = none}/> }
+    if @overlay == :help { <Help on.close={@overlay = none}/> }
     <Tooltips/>
   </main>
 }

@@ -46,7 +46,8 @@ view Sizes() {
 }
 
 view Sliders() {
-  <div class="sliders">
+  // A slider that has the focus keeps the arrow keys for itself.
+  <div class="sliders" on.keydown={if event.key.starts_with("Arrow") { event.stop_propagation() }}>
     <label>
       <span class="caption">
         "Direction" <b id="direction">{words.direction(session.aim.direction)}</b>

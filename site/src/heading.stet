@@ -6,7 +6,7 @@ import ./sound
 import ./stage
 import ./words
 
-pub view Heading(on.show_crossings) {
+pub view Heading(on.show_crossings, on.show_help) {
   <header>
     <hgroup>
       <h1>"Lob a Lava Causeway"</h1>
@@ -21,6 +21,7 @@ pub view Heading(on.show_crossings) {
         <Icon name={if sound.is_on { icons.volume_2 } else { icons.volume_x }}/>
       </Tool>
       <Tool label="Crossings" on.click={on.show_crossings()}><Icon name={icons.map}/></Tool>
+      <Tool label="How to play" on.click={on.show_help()}><Icon name={icons.circle_question_mark}/></Tool>
     </div>
   </header>
 }

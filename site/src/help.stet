@@ -1,0 +1,29 @@
+// How to play.
+import widgets/dialog { Dialog }
+import widgets/shortcuts
+import ./keys
+import ./rules/footing { step_limit }
+
+pub view Help(on.close) {
+  <Dialog class="dark help" aria-label="How to play" on.close={on.close()}>
+    <h2 tabindex="-1" autofocus>"A small volcano wants a road"</h2>
+    <p>
+      <b>"Lob lava. "</b>
+      "Choose a size, and click where it should land. With a finger, drag to aim and lift to throw."
+    </p>
+    <p>
+      <b>"Let the sea shape it. "</b>
+      "Lava runs downhill until it hardens. Water chills its edge into a dam, which holds back the next flow."
+    </p>
+    <p>
+      <b>"Cool it slowly. "</b>
+      "A thick pool that's sheltered from the water cracks into broad, pale columns. Those that you raise from the sea count toward a star."
+    </p>
+    <p>
+      <b>"Mind the goat. "</b>
+      "It needs cool, dry ground all the way to the flag, and steps at most {step_limit} up or down. Get it across in no more throws than par for another star."
+    </p>
+    <shortcuts.Sheet class="wide-only" commands={keys.commands}/>
+    <footer><button class="primary" on.click={on.close()}>"Back to the sea"</button></footer>
+  </Dialog>
+}

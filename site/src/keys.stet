@@ -1,0 +1,49 @@
+// The keyboard shortcuts.
+import widgets/shortcuts { Command, Listener }
+import ./rules/aim { Aim, BlobSize }
+import ./session
+import ./stage
+
+pub type Move =
+  | turn(Int)
+  | push(Int)
+  | choose(BlobSize)
+  | lob
+  | call_goat
+  | undo
+  | start_over
+  | heights
+
+pub const commands: List<Command<Move>> = [
+  Command { id: :turn(-2), label: "Turn left", keys: "up" },
+  Command { id: :turn(2), label: "Turn right", keys: "down" },
+  Command { id: :push(-2), label: "Weaker", keys: "left" },
+  Command { id: :push(2), label: "Stronger", keys: "right" },
+  Command { id: :choose(:small), label: "Spit", keys: "1" },
+  Command { id: :choose(:medium), label: "Dollop", keys: "2" },
+  Command { id: :choose(:large), label: "Whopper", keys: "3" },
+  Command { id: :lob, label: "Lob", keys: "l" },
+  Command { id: :call_goat, label: "Send the goat", keys: "g" },
+  Command { id: :undo, label: "Undo", keys: "z" },
+  Command { id: :start_over, label: "Start over", keys: "r" },
+  Command { id: :heights, label: "Show heights", keys: "h" },
+]
+
+var listener = Listener()
+
+pub fn press(event: KeyEvent) {
+  move = @listener.press(event, commands) else return
+
+  // Holding a key sweeps the aim, but doesn't empty the volcano.
+  if event.repeat and move is not (:turn(_) | :push(_)) { return }
+  match move {
+    :turn(degrees) => session.set_aim(session.aim.nudged(turn: degrees))
+    :push(percent) => session.set_aim(session.aim.nudged(push: percent))
+    :choose(size) => session.set_aim(Aim { ..session.aim, size })
+    :lob => session.throw()
+    :call_goat => session.call_goat()
+    :undo => session.take_back()
+    :start_over => session.start_over()
+    :heights => stage.toggle_heights()
+  }
+}

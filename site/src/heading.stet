@@ -14,14 +14,26 @@ pub view Heading(on.show_crossings, on.show_help) {
     </hgroup>
     <Goals/>
     <div class="tools">
-      <Tool label="Undo" disabled={not session.can_undo} on.click={session.take_back()}><Icon name={icons.undo_2}/></Tool>
-      <Tool label="Start over" disabled={not session.has_begun} on.click={session.start_over()}><Icon name={icons.rotate_ccw}/></Tool>
-      <Tool label="Show heights" aria-pressed={stage.shows_heights} on.click={stage.toggle_heights()}><Icon name={icons.ruler}/></Tool>
+      <Tool label="Undo" disabled={not session.can_undo} on.click={session.take_back()}>
+        <Icon name={icons.undo_2}/>
+      </Tool>
+      <Tool label="Start over" disabled={not session.has_begun} on.click={session.start_over()}>
+        <Icon name={icons.rotate_ccw}/>
+      </Tool>
+      <Tool
+        label="Show heights"
+        aria-pressed={stage.shows_heights}
+        on.click={stage.toggle_heights()}
+      >
+        <Icon name={icons.ruler}/>
+      </Tool>
       <Tool label="Sound" aria-pressed={sound.is_on} on.click={sound.toggle()}>
         <Icon name={if sound.is_on { icons.volume_2 } else { icons.volume_x }}/>
       </Tool>
       <Tool label="Crossings" on.click={on.show_crossings()}><Icon name={icons.map}/></Tool>
-      <Tool label="How to play" on.click={on.show_help()}><Icon name={icons.circle_question_mark}/></Tool>
+      <Tool label="How to play" on.click={on.show_help()}>
+        <Icon name={icons.circle_question_mark}/>
+      </Tool>
     </div>
   </header>
 }

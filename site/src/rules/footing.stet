@@ -8,10 +8,8 @@ pub const step_limit = 2
 
 pub fn is_footing(cell: Cell) -> Bool { cell.is_cool() and cell.is_dry() and not cell.is_volcano }
 
-pub fn step_height(a: Cell, b: Cell) -> Int { (a.solid_height() - b.solid_height()).abs() }
-
 pub fn can_step(from: Cell, to: Cell) -> Bool {
-  is_footing(to) and step_height(from, to) <= step_limit
+  is_footing(to) and (to.solid_height() - from.solid_height()).abs() <= step_limit
 }
 
 // The next three functions say what the brief means by a chain. They don't call the ones

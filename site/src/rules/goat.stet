@@ -1,10 +1,11 @@
 // The goat's try at the crossing.
-import ./footing { is_chain, is_footing, step_height }
-import ./grid { Place, cell_count, center, neighbors }
+import ./footing { is_chain, is_footing, step_limit }
+import ./grid { Place, are_adjacent, cell_count, center, neighbors }
 import ./seabed { Seabed }
 import ./survey
 
-pub data SteepStep { from: Place, to: Place, height: Int }
+// `rise` is negative for a step down.
+pub data SteepStep { from: Place, to: Place, rise: Int }
 
 // If the goat can't cross, its path ends as near to the goal as it can get, and `steep_steps` has
 // every step that kept it off some other dry ground.
@@ -27,8 +28,18 @@ pub spec fn is_best_try(seabed: Seabed, trek: Trek, start: Place, goal: Place) -
   is_shortest and (trek.path == [start] or is_chain(seabed, trek.path, start, end))
 }
 
+spec fn is_too_steep(seabed: Seabed, step: SteepStep) -> Bool {
+  (from, to) = (seabed.cells[step.from], seabed.cells[step.to])
+  are_adjacent(step.from, step.to)
+    and step.rise == (to.ground + to.rock) - (from.ground + from.rock)
+    and not (-step_limit <= step.rise <= step_limit)
+}
+
 pub fn try_crossing(seabed: Seabed, start: Place, goal: Place) -> Trek {
   claim is_best_try(seabed, result, start, goal)
+
+  // The goat never blames a step that it could have taken.
+  claim every step in result.steep_steps { is_too_steep(seabed, step) }
 
   distances = survey.distances_from(seabed, start)
   prove every chain: List<Place> {
@@ -45,7 +56,7 @@ pub fn try_crossing(seabed: Seabed, start: Place, goal: Place) -> Trek {
 
   end = closest_reached(distances, goal) else return Trek { path: [start], has_crossed: false }
   path = survey.path_to(seabed, distances, start, end)
-  Trek { path, has_crossed: false, steep_steps: steep_steps(seabed, distances) }
+  Trek { path, has_crossed: false, steep_steps: steep_steps(seabed, distances, start) }
 }
 
 fn closest_reached(distances: [Int?], goal: Place) -> Place? {
@@ -60,17 +71,17 @@ fn closest_reached(distances: [Int?], goal: Place) -> Place? {
   reached.min_by(place => (center(place) - center(goal)).length())
 }
 
-fn steep_steps(seabed: Seabed, distances: [Int?]) -> List<SteepStep> {
+fn steep_steps(seabed: Seabed, distances: [Int?], start: Place) -> List<SteepStep> {
+  proved require survey.is_survey(seabed, distances, start)
+  claim every step in result { is_too_steep(seabed, step) }
+
   var steps = List<SteepStep>()
   for from in 0..cell_count {
     if distances[from] is none { continue }
     for to in neighbors(from) {
       if distances[to] is none and is_footing(seabed.cells[to]) {
-        steps.push(SteepStep {
-          from,
-          to,
-          height: step_height(seabed.cells[from], seabed.cells[to]),
-        })
+        rise = seabed.cells[to].solid_height() - seabed.cells[from].solid_height()
+        steps.push(SteepStep { from, to, rise })
       }
     }
   }

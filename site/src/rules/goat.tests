@@ -19,9 +19,10 @@ test "the goat manages steps of 2, up and down" {
 }
 
 test "a step of 3 stops it, up or down, and is revealed" {
-  trek = try_road(road([4, 4, each(1, 7), 4]), 4)
+  rise = each(-3, 3)
+  trek = try_road(road([4, 4, 4 + rise, 4]), 4)
   expect not trek.has_crossed and trek.path == [middle, middle + 1]
-  expect trek.steep_steps == [SteepStep { from: middle + 1, to: middle + 2, height: 3 }]
+  expect trek.steep_steps == [SteepStep { from: middle + 1, to: middle + 2, rise }]
 }
 
 test "rock that's awash stops it, and isn't called steep" {
@@ -47,6 +48,6 @@ test "on rough ground, each step that's revealed is too steep" (seed: u16) {
   trek = try_crossing(seabed, place_at(2, 7), place_at(20, 7))
   for step in trek.steep_steps {
     (from, to) = (seabed.cells[step.from].ground, seabed.cells[step.to].ground)
-    expect from > 0 and to > 0 and step.height == (from - to).abs() and step.height > 2
+    expect from > 0 and to > 0 and step.rise == to - from and step.rise.abs() > 2
   }
 }

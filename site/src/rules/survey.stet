@@ -37,6 +37,7 @@ pub spec fn is_survey(seabed: Seabed, distances: [Int?], start: Place) -> Bool {
 // The fewest steps to each cell, or none for a cell that can't be reached.
 pub fn distances_from(seabed: Seabed, start: Place) -> List<Int?> {
   claim is_survey(seabed, result, start)
+  claim terminates
 
   var distances: List<Int?> = List.filled(cell_count, none)
   if not is_footing(seabed.cells[start]) { return distances }
@@ -53,6 +54,8 @@ pub fn distances_from(seabed: Seabed, start: Place) -> List<Int?> {
         distances[from] == some(ring) or has_tried(seabed, distances, from, to)
       }
     }
+
+    decreases distances.count(distance => distance is none)
 
     next = with_next_ring(seabed, distances, ring)
     if next == distances { return distances }

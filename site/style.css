@@ -43,6 +43,9 @@ canvas.aiming { cursor: crosshair }
 dialog { border: 1px solid var(--line); background: #12233c }
 dialog h2 { font: 600 1.5rem var(--font-heading); outline: none }
 dialog.help { width: min(40rem, 100vw - 1.5rem); max-width: none }
+dialog.help p { color: inherit }
+dialog.help dl { columns: 3; column-gap: 2rem }
+dialog.help dl > * { break-inside: avoid }
 dialog.help b { color: #ffb76b }
 
 

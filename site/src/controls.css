@@ -87,3 +87,8 @@
 @media (max-height: 500px) {
   .sliders { display: none }
 }
+
+/* On an upright screen the volcano faces the player, so its right is on the left. */
+@media (max-aspect-ratio: 3/4) {
+  .sliders label:first-child input { direction: rtl }
+}

@@ -10,7 +10,7 @@ test "a win earns stars that outlast a reload, and leads to the next crossing" {
   bridge_the_shallows(tab)
   tab.click("Send the goat")
   wait(14s)
-  expect text_of(tab, ".goals .lit") == "Get the goat across|4 throws, par 5|6 of 6 broad columns"
+  expect text_of(tab, ".goals .lit") == "Get the goat across|4 throws, par 5|6/6 broad columns"
   tab.click("Next crossing")
   expect text_of(tab, "#level, #reserve") == "Stepping Stones|300 of 300"
     and tab.is_disabled("Undo")

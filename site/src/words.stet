@@ -24,7 +24,7 @@ pub fn goal(star: Star, game: Game) -> Text {
   match star {
     :crossing => "Get the goat across"
     :par => "{game.throws.with_noun("throw", "throws")}, par {game.level.par}"
-    :masonry => "{broad_columns(game.seabed)} of {game.level.broad_goal} broad columns"
+    :masonry => "{broad_columns(game.seabed)}/{game.level.broad_goal} broad columns"
   }
 }
 

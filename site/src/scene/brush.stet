@@ -77,6 +77,13 @@ pub fn Brush.disc(self, middle: Point, radius: F64, color: Str) {
   @oval(middle, xy(radius, radius), color)
 }
 
+// A circle that lies flat, with its radius in cells.
+pub fn Brush.ring(self, middle: Point, radius: F64, color: Str) {
+  points =
+    List.filled_by(48, at => middle + @camera.offset(Point.at_angle(F64(at) * tau / 48.0) * radius))
+  @line(points, color, 1.5, is_closed: true)
+}
+
 // A disc that fades to nothing at its edge.
 pub fn Brush.glow(self, middle: Point, radius: F64, color: Color, opacity: F64) {
   light = @pen.create_radial_gradient(middle.x, middle.y, 0, middle.x, middle.y, radius)

@@ -78,6 +78,8 @@ pub fn draw_flag(brush: Brush, goal: Place, look: Look) {
   flutter = 0.05 * (brush.seconds * 4.0).sin()
   brush.figure(brush.camera.project(center(goal), look.height), () => {
     brush.oval(xy(0.0, 0.0), xy(0.36, 0.22), "#ffe06a80")
+    brush.pen.translate(0.2, -0.12)
+    brush.pen.scale(1.15, 1.2)
     brush.line([xy(0.0, 0.0), xy(0.0, -1.35)], "#fff3dc", 0.055)
     cloth = [
       xy(0.02, -1.33),

@@ -2,6 +2,7 @@
 import browser
 import ../rules/cell { Cell }
 import ../rules/grid { cell_count, center }
+import ../rules/level { volcano }
 import ./brush { Brush }
 import ./looks { Look }
 
@@ -14,7 +15,8 @@ pub fn draw(brush: Brush, cells: [Cell], looks: [Look]) {
   pen.line_width = 3
   for place in 0..cell_count {
     cell = cells[place]
-    if cell.is_volcano { continue }
+    is_by_volcano = center(place).x < center(volcano).x + 1.5
+    if is_by_volcano { continue }
     at = brush.camera.project(center(place), looks[place].height)
     label = "{cell.height()}"
     if cell.is_dry() { pen.stroke_text(label, at.x, at.y) }

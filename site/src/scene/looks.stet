@@ -5,7 +5,7 @@ import ./color { Color, hex }
 // The ground under the volcano is drawn at this height.
 pub const volcano_foot = 2.0
 
-const heat_colors = [hex(0x1c1a26), hex(0x8c1f1a), hex(0xe03d14), hex(0xff8a1e), hex(0xffe06a)]
+const heat_colors = [hex(0x1c1a26), hex(0x8c1f1a), hex(0xd93410), hex(0xff7414), hex(0xffc23c)]
 
 // `heat` is from 0 to 1.
 pub data Look { height: F64, heat: F64 }

@@ -19,7 +19,7 @@ import ./trail
 import ./volcano
 
 // What the picture remembers from one frame to the next. None of it affects the game.
-pub type Picture { looks: List<Look>, spray: Spray = Spray() }
+pub type Picture { looks: List<Look>, spray: Spray = Spray(), has_cheered: Bool = false }
 
 pub fn Picture.new(game: Game) -> Picture {
   Picture { looks: game.seabed.cells.map(cell => Look(cell)) }
@@ -28,6 +28,11 @@ pub fn Picture.new(game: Game) -> Picture {
 pub fn Picture.advance(edit self, game: Game, landed: [Blob], seconds: F64) {
   @spray.advance(game.seabed.cells, seconds)
   for blob in landed { @spray.splash(blob, game.seabed.cells[blob.landing]) }
+  if game.is_won() and not @has_cheered {
+    @has_cheered = true
+    @spray.cheer(center(game.level.goal), @looks[game.level.goal].height)
+  }
+
   glide(edit @looks, game.seabed.cells, seconds)
 }
 
@@ -83,7 +88,7 @@ fn Picture.draw_firelight(self, brush: Brush) {
     look = @looks[place]
     if look.heat < 0.25 { continue }
     at = brush.camera.project(center(place), look.height)
-    brush.glow(at, brush.camera.scale * 1.4, hex(0xff4a10), (look.heat - 0.25) * 0.36)
+    brush.glow(at, brush.camera.scale * 1.4, hex(0xff3808), (look.heat - 0.25) * 0.3)
   }
 
   brush.pen.global_composite_operation = :source_over

@@ -1,11 +1,11 @@
-// Sparks, splashes, ripples and steam. They're only for show.
+// Sparks, splashes, ripples, steam and confetti. They're only for show.
 import math { tau }
 import random { Rng }
 import ../rules/cell { Cell, sea_level }
 import ../rules/cooling { wet_faces }
 import ../rules/game { Blob }
 import ../rules/grid { Point, cell_count, center }
-import ./brush { Brush }
+import ./brush { Brush, xy }
 import ./camera { waterline }
 import ./color { hex }
 
@@ -14,6 +14,7 @@ table Kind | lifetime: F64 | gravity: F64 {
   spark    | 0.9           | 70.0
   droplet  | 0.8           | 70.0
   steam    | 2.2           | 0.0
+  confetti | 2.6           | 22.0
   ripple   | 1.8           | 0.0
 }
 
@@ -42,6 +43,14 @@ pub fn Spray.splash(edit self, blob: Blob, cell: Cell) {
   }
 }
 
+pub fn Spray.cheer(edit self, start: Point, height: F64) {
+  for _ in 0..110 {
+    drift = @any_way(1.7)
+    climb = 14.0 + 18.0 * @rng.float()
+    @motes.push(Mote { kind: :confetti, start, height, drift, climb })
+  }
+}
+
 fn Spray.any_way(edit self, most: F64) -> Point {
   angle = @rng.float() * tau
   Point.at_angle(angle) * (@rng.float() * most)
@@ -66,19 +75,9 @@ pub fn Spray.draw_ripples(self, brush: Brush) {
   for mote in @motes {
     if mote.kind != :ripple { continue }
     life = mote.age / mote.kind.lifetime
-    for reach in [4.6, 3.4] {
-      ring = List.filled_by(
-        40,
-        at => mote.start + Point.at_angle(F64(at) * tau / 40.0) * (reach * life.sqrt()),
-      )
-      color = hex(0xe9fffa).css(opacity: 0.6 * (1.0 - life))
-      brush.line(
-        ring.map(point => brush.camera.project(point, waterline)),
-        color,
-        2.0,
-        is_closed: true,
-      )
-    }
+    middle = brush.camera.project(mote.start, waterline)
+    color = hex(0xe9fffa).css(opacity: 0.6 * (1.0 - life))
+    for reach in [4.6, 3.4] { brush.ring(middle, reach * life.sqrt(), color) }
   }
 }
 
@@ -98,6 +97,12 @@ pub fn Spray.draw(self, brush: Brush) {
         scale * (0.35 + 0.7 * life),
         hex(0xfff1ea),
         1.5 * life.sqrt() * (1.0 - life).powi(2),
+      )
+      :confetti => brush.oval(
+        at,
+        xy(0.09, 0.04) * scale,
+        "hsl({mote.climb * 97.0} 95% 70%)",
+        tilt: mote.climb * life,
       )
       :ripple => continue
     }

@@ -24,7 +24,7 @@ fn surface(brush: Brush, place: Place, height: F64) -> Point {
 // A point on the way from the crater to `end`, where `share` is from 0 to 1.
 fn along_arc(brush: Brush, end: Point, share: F64) -> Point {
   start = volcano.crater(brush)
-  peak = brush.camera.scale * 1.5 + (end - start).length() * 0.16
+  peak = brush.camera.scale * 1.5 + (end - start).length() * 0.11
   start + (end - start) * share - xy(0.0, 4.0 * peak * share * (1.0 - share))
 }
 
@@ -38,8 +38,8 @@ pub fn draw_aim(brush: Brush, aim: Aim, cells: [Cell], looks: [Look]) {
     brush.disc(along_arc(brush, end, share), 1.0 + brush.camera.scale * 0.03, "#ffe2a8d0")
   }
 
-  spread = usual_spread(aim.size) * brush.camera.scale
-  brush.oval(end, xy(spread, spread * brush.camera.slant), "#ffc06a38")
+  spread = usual_spread(aim.size)
+  brush.ring(end, spread, "#ffe2a8a0")
   target = brush.hexagon(brush.camera.project(center(landing), height), size: 0.94)
   brush.fill(target, "#ffb04a80")
   brush.line(target, "#fff1cf", 2.0, is_closed: true)

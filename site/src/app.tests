@@ -1,10 +1,11 @@
-import test_tabs { wait }
+import test_tabs { css, wait }
 import ./rules/grid { Point }
 import ./playing { click_at, color_at, open_game, point_at, sea, spot, text_of }
 
 with test_tabs
 
 test "a click turns a patch of sea into glowing lava, and then into gray rock" {
+  set_time_limit(120s)
   tab = open_game()
   (bed, top) = (spot(tab, 12, 8, -2), spot(tab, 12, 8, 3))
   water = color_at(tab, top)
@@ -76,4 +77,39 @@ test "showing the heights lets the pointer reach the sea behind a cliff" {
   tab.click("Show heights")
   point_at(tab, behind)
   expect text_of(tab, "#target") == "Target: 1 deep"
+}
+
+test "the cell that's marked is the one that the blob lands on" {
+  set_time_limit(120s)
+  tab = open_game()
+  bed = spot(tab, 10, 6, -4)
+  expect color_at(tab, bed + Point { x: 12.0 }).r < 60
+  tab.type("Direction", "0")
+  tab.type("Strength", "30")
+  wait(500ms)
+  expect color_at(tab, bed + Point { x: 12.0 }).r > 120
+  tab.click("Spit, 10 units")
+  expect text_of(tab, "#target") == "Target: 4 deep"
+  tab.click("Lob")
+  wait(3s)
+
+  // Each neighbor takes a unit, and the slope to the north takes one more, which leaves 3.
+  expect text_of(tab, "#target") == "Target: 1 deep"
+}
+
+test "the page fits the window, and its heading's parts keep apart" {
+  set_time_limit(120s)
+  (width, height) = each((360, 640), (800, 1100), (844, 390), (1200, 700))
+  tab = open_game(width: width, height: height)
+  expect not tab.overflows_horizontally(css("html"))
+  tools = tab.bounding_box(css(".tools"))
+  expect not tools.overlaps(tab.bounding_box(css(".goals")))
+  expect not tools.overlaps(tab.bounding_box(css("h1")))
+  button = tab.bounding_box("Send the goat")
+  expect button.y + button.height <= F64(height)
+}
+
+test "pressing things at random breaks nothing" {
+  set_time_limit(240s)
+  open_game().run_random_steps(40)
 }

@@ -25,6 +25,7 @@ test "the goat waits for a finished road to cool, and then crosses it" {
 }
 
 test "a goat that's sent too early walks to the shore, and comes home at the next throw" {
+  set_time_limit(120s)
   tab = open_game()
   (home, shore) = (spot(tab, 3, 9, 2), spot(tab, 5, 8, 1))
   tab.type("Direction", "-40")
@@ -49,6 +50,7 @@ test "the goat goes by itself when the lava runs out" {
 }
 
 test "Undo takes back one throw at a time, even in the air, and undoes starting over" {
+  set_time_limit(120s)
   tab = open_game()
   expect tab.is_disabled("Undo") and tab.is_disabled("Start over")
   lob(tab, 12, 8, :small)

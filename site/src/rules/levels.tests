@@ -47,7 +47,8 @@ test "a road of Spits is thrifty, but slow to build and slender" {
   expect play(levels[0], spits) == [:crossing]
 }
 
-test "one throw over par loses that star alone" {
+test "par earns its star, and one more throw loses that star alone" {
   wasted: List<(Int, Int, BlobSize)> = [(10, 0, :small), (10, 0, :small)]
+  expect play(levels[0], wasted[..1] + solutions[0]) == [:crossing, :par, :masonry]
   expect play(levels[0], wasted + solutions[0]) == [:crossing, :masonry]
 }

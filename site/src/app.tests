@@ -1,4 +1,4 @@
-import test_tabs { css, wait }
+import test_tabs { BrowserTab, css, wait }
 import ./rules/grid { Point }
 import ./playing { click_at, color_at, open_game, point_at, sea, spot, text_of }
 
@@ -95,6 +95,25 @@ test "the cell that's marked is the one that the blob lands on" {
 
   // Each neighbor takes a unit, and the slope to the north takes one more, which leaves 3.
   expect text_of(tab, "#target") == "Target: 1 deep"
+}
+
+test "the flag flies over the goal" {
+  tab = open_game()
+  cloth = color_at(tab, spot(tab, 19, 6, 3) + Point { x: 19.0, y: -65.0 })
+  expect (cloth.r, cloth.g, cloth.b) == (255, 201, 51)
+}
+
+fn has_ink(tab: BrowserTab, at: Point) -> Bool {
+  [-3.0, -2.0, 2.0, 3.0].any(x => color_at(tab, at + Point { x }).r < 120)
+}
+
+test "a beach has its height written on it only when that's asked for" {
+  tab = open_game()
+  beach = spot(tab, 4, 10, 1)
+  expect not has_ink(tab, beach)
+  tab.press("h")
+  wait(500ms)
+  expect has_ink(tab, beach)
 }
 
 test "the page fits the window, and its heading's parts keep apart" {

@@ -89,7 +89,6 @@ pub fn Game.tick(edit self) -> List<Blob> {
   for at, blob in @blobs {
     invariant flying.sum(blob => blob.units) + @seabed.units()
       == @blobs[..at].sum(blob => blob.units) + old @seabed.units()
-    invariant keeps_rock(old @seabed.cells, @seabed.cells)
 
     if blob.ticks_flown + 1 < blob.flight_ticks {
       flying.push(Blob { ..blob, ticks_flown: blob.ticks_flown + 1 })

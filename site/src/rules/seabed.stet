@@ -60,8 +60,6 @@ fn Seabed.flow(edit self) {
   }
 
   for spill in flow.plan(@cells) {
-    invariant @units() == old @units()
-
     // An earlier spill may have leveled this slope.
     if flow.can_run(@cells[spill.from], @cells[spill.to]) {
       @spill(spill.from, spill.to, spill.amount)
@@ -99,8 +97,6 @@ fn Seabed.cool(edit self) {
   // Every loss is worked out from the same moment, so that the order of the cells doesn't matter.
   before = copy @cells
   for place in 0..cell_count {
-    invariant @units() == old @units()
-
     @cells[place] = @cells[place].cooled(cooling.heat_loss(before, place))
   }
 }

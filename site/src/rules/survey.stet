@@ -103,6 +103,7 @@ pub fn path_to(seabed: Seabed, distances: [Int?], start: Place, end: Place) -> L
 
   var path: List<Place> = [end]
   while distances[path[0]] is some(distance) and distance > 0 {
+    // The path grows backward from the end, and is a chain at every moment.
     invariant path.size > 0 and path[path.size - 1] == end
     invariant every i in 1..path.size { is_step(seabed, path[i - 1], path[i]) }
     invariant distances[path[0]] is some(left) and distances[end] == some(left + path.size - 1)

@@ -48,9 +48,13 @@ pub fn throw() {
   sound.lob(@aim.size.units)
 }
 
-pub fn call_goat() { @game.call_goat() }
+pub fn call_goat() {
+  if @game.stage is not :building { return }
+  @history.record(@game)
+  @game.call_goat()
+}
 
-// Takes back the last throw, or brings back the game from before starting over.
+// Takes back the last throw, call to the goat or fresh start.
 pub fn take_back() {
   if @history.undo(edit @game) { @version += 1 }
 }

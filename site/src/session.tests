@@ -68,3 +68,9 @@ test "Undo takes back one throw at a time, even in the air, and undoes starting 
   expect text_of(tab, "#target, #reserve") == "Target: 2 deep|270 of 270"
     and tab.is_disabled("Undo")
 }
+
+test "Undo calls back a goat that was sent by mistake, and keeps the throw before it" {
+  tab = open_game()
+  for key in ["l", "g", "g", "z"] { tab.press(key) }
+  expect text_of(tab, "#reserve") == "240 of 270" and not tab.is_disabled("Send the goat")
+}

@@ -54,14 +54,14 @@ pub fn Brush.prism(self, rim: [Point], fall: F64, walls: Color, top: Color) {
 }
 
 // A few words on a rounded tag.
-pub fn Brush.tag(self, middle: Point, text: Str, color: Str) {
-  @pen.font = "600 13px system-ui, sans-serif"
+pub fn Brush.tag(self, middle: Point, text: Str, color: Str, size: F64 = 13.0) {
+  @pen.font = "600 {size}px system-ui, sans-serif"
   @pen.text_align = :center
   @pen.text_baseline = :middle
-  reach = xy(@pen.measure_text(text).width / 2.0 - 2.0, 0.0)
-  margin = reach.x + 12.0
+  reach = xy(@pen.measure_text(text).width / 2.0 - size * 0.3, 0.0)
+  margin = reach.x + size
   at = xy(max(margin, min(middle.x, @camera.size.x - margin)), middle.y)
-  @line([at - reach, at + reach], color, 21.0)
+  @line([at - reach, at + reach], color, size * 1.6)
   @pen.fill_style = "#fff8ec"
   @pen.fill_text(text, at.x, at.y + 1.0)
 }

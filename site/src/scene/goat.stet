@@ -52,8 +52,8 @@ fn draw_body(brush: Brush, leap: F64) {
   }
 
   brush.line([xy(-0.24, -0.42), xy(-0.33 + 0.03 * (brush.seconds * 5.0).sin(), -0.54)], coat, 0.07)
-  brush.oval(xy(0.0, -0.34), xy(0.29, 0.16), shaded_coat)
-  brush.oval(xy(0.0, -0.37), xy(0.28, 0.14), coat)
+  brush.oval(xy(0.0, -0.24), xy(0.22, 0.06), shaded_coat)
+  brush.oval(xy(0.0, -0.36), xy(0.29, 0.15), coat)
   brush.line([xy(0.18, -0.4), xy(0.26, -0.58)], coat, 0.15)
 }
 

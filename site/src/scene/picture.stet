@@ -45,7 +45,11 @@ pub fn Picture.draw(self, brush: Brush, game: Game, aim: Aim, tick_share: F64) {
   @draw_firelight(brush)
   @spray.draw(brush)
   if brush.camera.relief < 0.6 { heights.draw(brush, game.seabed.cells, @looks) }
-  if game.verdict() is some(trek) { trail.draw_steep_steps(brush, trek.steep_steps, @looks) }
+  if game.verdict() is some(trek) {
+    trail.draw_steep_steps(brush, trek.steep_steps, @looks)
+    @draw_goat_in_front(brush, game)
+  }
+
   if game.can_throw() { throws.draw_aim(brush, aim, game.seabed.cells, @looks) }
   for blob in game.blobs {
     throws.draw_blob(brush, blob, @looks[blob.landing].height, tick_share)
@@ -80,6 +84,13 @@ fn Picture.draw_land(self, brush: Brush, game: Game, order: [Place], tick_share:
     if place == game.level.goal { goat.draw_flag(brush, place, look) }
     if place == goat_front { goat.draw(brush, game, hop, @looks) }
   }
+}
+
+// The goat often stops behind a cliff, so it shows faintly through whatever hides it.
+fn Picture.draw_goat_in_front(self, brush: Brush, game: Game) {
+  brush.pen.global_alpha = 0.45
+  goat.draw(brush, game, goat.current_hop(game, 0.0), @looks)
+  brush.pen.global_alpha = 1
 }
 
 fn Picture.draw_firelight(self, brush: Brush) {

@@ -25,12 +25,13 @@ pub fn draw_footprint(brush: Brush, place: Place, look: Look) {
 pub fn draw_steep_steps(brush: Brush, steps: [SteepStep], looks: [Look]) {
   var least = Map<Place, Int>()
   for step in steps.sorted_by(step => -step.rise.abs()) { least[step.to] = step.rise }
+  tag_size = (brush.camera.scale * 0.32).clamp(9.0, 14.0)
   pulse = 0.45 + 0.15 * (brush.seconds * 4.0).sin()
   for place, rise in least {
     top = brush.camera.project(center(place), looks[place].height)
     outline = brush.hexagon(top, size: 0.92)
     brush.fill(outline, hex(0xff2d55).css(opacity: pulse))
     brush.line(outline, "#ff2d55", 2.0, is_closed: true)
-    brush.tag(top, if rise > 0 { "↑{rise}" } else { "↓{-rise}" }, "#a3102f")
+    brush.tag(top, if rise > 0 { "↑{rise}" } else { "↓{-rise}" }, "#a3102f", size: tag_size)
   }
 }

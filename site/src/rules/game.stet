@@ -4,7 +4,7 @@ import ./cell { Units }
 import ./goat { Trek, is_best_try, try_crossing }
 import ./grid { Place }
 import ./level { Level, goat_home }
-import ./seabed { Seabed, keeps_rock }
+import ./seabed { Seabed, keeps_rock, spares_volcano }
 
 pub const ticks_per_hop = 2
 
@@ -78,6 +78,10 @@ pub fn Game.is_still(self) -> Bool { @blobs.is_empty() and @seabed.is_cool() }
 // Returns the blobs that have just landed.
 pub fn Game.tick(edit self) -> List<Blob> {
   claim keeps_rock(old @seabed.cells, @seabed.cells)
+  claim if every blob in old @blobs { not (old @seabed).cells[blob.landing].is_volcano } {
+    spares_volcano(old @seabed.cells, @seabed.cells)
+  }
+
   claim if old @is_still() and old @stage is :cooling { @stage is :walking(_, _) }
 
   if @is_still() or @stage is :walking(_, _) | :judged(_) {

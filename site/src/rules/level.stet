@@ -6,7 +6,8 @@ import ./grid { Place, place_at }
 pub const volcano = place_at(2, 6)
 pub const goat_home = place_at(3, 9)
 
-// The volcano's own cells are so high that no lava runs back onto them.
+// No lava runs back onto the volcano's own cells. A heap can outgrow any height, so the seabed goes
+// by `is_volcano`, and this only has to keep them dry.
 const volcano_height = 99
 
 // A chart has a mark for each cell. A digit is the depth of the sea, a letter is the height of the

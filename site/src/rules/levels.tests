@@ -52,3 +52,14 @@ test "par earns its star, and one more throw loses that star alone" {
   expect play(levels[0], wasted[..1] + solutions[0]) == [:crossing, :par, :masonry]
   expect play(levels[0], wasted + solutions[0]) == [:crossing, :masonry]
 }
+
+test "a heap that's taller than the volcano doesn't run onto it" {
+  var game = Game(levels[each(0, 6)])
+  while game.can_throw() { game.throw(Aim { direction: 0, strength: 0, size: :large }) }
+  while not game.is_still() {
+    _ = game.tick()
+    expect game.seabed.cells.filter(cell => cell.is_volcano).sum(cell => cell.lava + cell.rock) == 0
+  }
+
+  expect game.seabed.cells.sum(cell => cell.rock) == game.level.supply
+}

@@ -25,6 +25,14 @@ pub spec fn keeps_rock(before: [Cell], after: [Cell]) -> Bool {
   }
 }
 
+// The volcano is where it was, and no lava has come onto it.
+pub spec fn spares_volcano(before: [Cell], after: [Cell]) -> Bool {
+  before.size == after.size and every at in 0..before.size {
+    after[at].is_volcano == before[at].is_volcano
+      and (not before[at].is_volcano or after[at].units() <= before[at].units())
+  }
+}
+
 spec fn is_no_hotter(cells: [Cell], limit: Int) -> Bool {
   every at in 0..cells.size { cells[at].heat <= limit }
 }
@@ -33,6 +41,7 @@ pub fn Seabed.pour(edit self, place: Place, amount: Units) {
   require amount > 0
   claim @units() == old @units() + amount
   claim keeps_rock(old @cells, @cells)
+  claim old @cells[place].is_volcano or spares_volcano(old @cells, @cells)
 
   @cells[place] = @cells[place].with_lava(amount, eruption_heat)
 }
@@ -40,6 +49,7 @@ pub fn Seabed.pour(edit self, place: Place, amount: Units) {
 pub fn Seabed.tick(edit self) {
   claim @units() == old @units()
   claim keeps_rock(old @cells, @cells)
+  claim spares_volcano(old @cells, @cells)
 
   // The highest heat on the map always falls, so nobody waits for ever for the lava to cool.
   claim every limit in 1..=eruption_heat {
@@ -55,6 +65,7 @@ pub fn Seabed.tick(edit self) {
 fn Seabed.flow(edit self) {
   claim @units() == old @units()
   claim keeps_rock(old @cells, @cells)
+  claim spares_volcano(old @cells, @cells)
   claim every limit: Int {
     if is_no_hotter(old @cells, limit) { is_no_hotter(@cells, limit) }
   }
@@ -71,6 +82,7 @@ fn Seabed.flow(edit self) {
 fn Seabed.spill(edit self, from: Place, to: Place, wanted: Int) {
   claim @units() == old @units()
   claim keeps_rock(old @cells, @cells)
+  claim spares_volcano(old @cells, @cells)
   claim if @cells != old @cells {
     are_adjacent(from, to)
       and old @cells[from].height() > old @cells[to].height()
@@ -82,7 +94,7 @@ fn Seabed.spill(edit self, from: Place, to: Place, wanted: Int) {
 
   (source, target) = (@cells[from], @cells[to])
   amount = min(min(wanted, source.lava), (source.height() - target.height()) / 2)
-  if amount <= 0 or not neighbors(from).has(to) { return }
+  if amount <= 0 or target.is_volcano or not neighbors(from).has(to) { return }
   @cells[from] = Cell { ..source, lava: source.lava - amount }
   @cells[to] = target.with_lava(amount, source.heat)
 }
@@ -90,6 +102,7 @@ fn Seabed.spill(edit self, from: Place, to: Place, wanted: Int) {
 fn Seabed.cool(edit self) {
   claim @units() == old @units()
   claim keeps_rock(old @cells, @cells)
+  claim spares_volcano(old @cells, @cells)
   claim every at in 0..cell_count {
     0 < @cells[at].heat < old @cells[at].heat or @cells[at].is_cool()
   }

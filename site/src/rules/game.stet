@@ -1,10 +1,11 @@
 // One try at one crossing, from the first throw to the goat's verdict. Time passes in ticks.
 import ./aim { Aim }
-import ./cell { Units }
+import ./cell { Cell, Units }
 import ./goat { Trek, is_best_try, try_crossing }
 import ./grid { Place }
+import ./laws { flows_and_cools, keeps_rock, spares_volcano }
 import ./level { Level, goat_home }
-import ./seabed { Seabed, keeps_rock, spares_volcano }
+import ./seabed { Seabed }
 
 pub const ticks_per_hop = 2
 
@@ -75,11 +76,25 @@ pub fn Game.call_goat(edit self) {
 
 pub fn Game.is_still(self) -> Bool { @blobs.is_empty() and @seabed.is_cool() }
 
+// Each cell has gained the lava of the blobs that were thrown at it, and nothing else.
+spec fn has_landed(blobs: [Blob], before: [Cell], after: [Cell]) -> Bool {
+  before.size == after.size and every at in 0..before.size {
+    after[at] == Cell { ..before[at], lava: after[at].lava, heat: after[at].heat }
+      and after[at].lava
+        == before[at].lava + blobs.sum(blob => if blob.landing == at { blob.units } else { 0 })
+  }
+}
+
 // Returns the blobs that have just landed.
 pub fn Game.tick(edit self) -> List<Blob> {
   claim keeps_rock(old @seabed.cells, @seabed.cells)
   claim if every blob in old @blobs { not (old @seabed).cells[blob.landing].is_volcano } {
     spares_volcano(old @seabed.cells, @seabed.cells)
+  }
+
+  // Lava only gets to a cell by landing there, or by running down from next door.
+  claim (result.is_empty() and identical(@seabed, old @seabed)) or any poured: List<Cell> {
+    has_landed(result, old @seabed.cells, poured) and flows_and_cools(poured, @seabed.cells)
   }
 
   claim if old @is_still() and old @stage is :cooling { @stage is :walking(_, _) }
@@ -93,6 +108,7 @@ pub fn Game.tick(edit self) -> List<Blob> {
   for at, blob in @blobs {
     invariant flying.sum(blob => blob.units) + @seabed.units()
       == @blobs[..at].sum(blob => blob.units) + old @seabed.units()
+    invariant has_landed(landed, old @seabed.cells, @seabed.cells)
 
     if blob.ticks_flown + 1 < blob.flight_ticks {
       flying.push(Blob { ..blob, ticks_flown: blob.ticks_flown + 1 })

@@ -2,7 +2,10 @@
 import ./cell { Cell, Units, eruption_heat }
 import ./cooling
 import ./flow
-import ./grid { Place, are_adjacent, cell_count, neighbors }
+import ./grid { Place, cell_count, neighbors }
+import ./laws {
+  cools_in_place, flows_and_cools, flows_in, is_move, is_no_hotter, keeps_rock, spares_volcano,
+}
 
 pub type Seabed { pub readonly cells: List<Cell> }
   claim @cells.size == cell_count
@@ -18,25 +21,6 @@ pub spec fn Seabed.units(self) -> Int { @cells.sum(cell => cell.units()) }
 
 pub fn Seabed.is_cool(self) -> Bool { @cells.all(cell => cell.is_cool()) }
 
-// The ground is as it was, and every cell still has all the rock that it had.
-pub spec fn keeps_rock(before: [Cell], after: [Cell]) -> Bool {
-  before.size == after.size and every at in 0..before.size {
-    after[at].ground == before[at].ground and after[at].rock >= before[at].rock
-  }
-}
-
-// The volcano is where it was, and no lava has come onto it.
-pub spec fn spares_volcano(before: [Cell], after: [Cell]) -> Bool {
-  before.size == after.size and every at in 0..before.size {
-    after[at].is_volcano == before[at].is_volcano
-      and (not before[at].is_volcano or after[at].units() <= before[at].units())
-  }
-}
-
-spec fn is_no_hotter(cells: [Cell], limit: Int) -> Bool {
-  every at in 0..cells.size { cells[at].heat <= limit }
-}
-
 pub fn Seabed.pour(edit self, place: Place, amount: Units) {
   require amount > 0
   claim @units() == old @units() + amount
@@ -50,6 +34,7 @@ pub fn Seabed.tick(edit self) {
   claim @units() == old @units()
   claim keeps_rock(old @cells, @cells)
   claim spares_volcano(old @cells, @cells)
+  claim flows_and_cools(old @cells, @cells)
 
   // The highest heat on the map always falls, so nobody waits for ever for the lava to cool.
   claim every limit in 1..=eruption_heat {
@@ -66,14 +51,20 @@ fn Seabed.flow(edit self) {
   claim @units() == old @units()
   claim keeps_rock(old @cells, @cells)
   claim spares_volcano(old @cells, @cells)
+  claim any moves: Int { flows_in(moves, old @cells, @cells) }
   claim every limit: Int {
     if is_no_hotter(old @cells, limit) { is_no_hotter(@cells, limit) }
   }
 
-  for spill in flow.plan(@cells) {
+  spec var moves = 0
+  for done, spill in flow.plan(@cells) {
+    invariant 0 <= moves <= done and flows_in(moves, old @cells, @cells)
+
     // An earlier spill may have leveled this slope.
     if flow.can_run(@cells[spill.from], @cells[spill.to]) {
+      spec last = @cells
       @spill(spill.from, spill.to, spill.amount)
+      spec moves += if @cells == last { 0 } else { 1 }
     }
   }
 }
@@ -83,14 +74,7 @@ fn Seabed.spill(edit self, from: Place, to: Place, wanted: Int) {
   claim @units() == old @units()
   claim keeps_rock(old @cells, @cells)
   claim spares_volcano(old @cells, @cells)
-  claim if @cells != old @cells {
-    are_adjacent(from, to)
-      and old @cells[from].height() > old @cells[to].height()
-      and @cells[from].height() >= @cells[to].height()
-      and @cells[to].lava > old @cells[to].lava
-  }
-
-  claim every at in 0..cell_count { at == from or at == to or @cells[at] == (old @cells)[at] }
+  claim @cells == old @cells or is_move(old @cells, @cells, from, to)
 
   (source, target) = (@cells[from], @cells[to])
   amount = min(min(wanted, source.lava), (source.height() - target.height()) / 2)
@@ -103,6 +87,7 @@ fn Seabed.cool(edit self) {
   claim @units() == old @units()
   claim keeps_rock(old @cells, @cells)
   claim spares_volcano(old @cells, @cells)
+  claim cools_in_place(old @cells, @cells)
   claim every at in 0..cell_count {
     0 < @cells[at].heat < old @cells[at].heat or @cells[at].is_cool()
   }

@@ -1,5 +1,6 @@
 // One cell of the map: the old ground, the rock that has hardened on it, and molten lava on top.
 // A unit of lava fills one cell to a height of one.
+import ./laws { is_tick_of_cooling }
 
 // The sea covers whatever is no higher than this.
 pub const sea_level = 0
@@ -52,6 +53,7 @@ pub fn Cell.cooled(self, loss: Int) -> Cell {
   claim result.units() == @units()
   claim result.ground == @ground and result.rock >= @rock
   claim result.heat < @heat or result.is_cool()
+  claim is_tick_of_cooling(self, result)
 
   heat = max(0, @heat - loss)
   if @lava == 0 { return Cell { ..self, heat, ticks_molten: 0 } }

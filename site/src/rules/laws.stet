@@ -1,6 +1,6 @@
 // What may happen to a map as time passes. The claims of the seabed and the game are written in
 // these terms. Nothing here runs, or calls the code that it judges.
-import ./cell { Cell }
+import ./cell { Cell, Grain, hardening_heat }
 import ./grid { Place, are_adjacent, cell_count }
 
 // The ground is as it was, and every cell still has all the rock that it had.
@@ -49,10 +49,28 @@ pub spec fn flows_in(moves: Int, before: [Cell], after: [Cell]) -> Bool {
   }
 }
 
-// Each cell has kept its own lava, whether that's still molten or has hardened.
+spec fn columns_after(ticks_molten: Int) -> Grain {
+  if ticks_molten < 8 { :slender } else if ticks_molten < 24 { :medium } else { :broad }
+}
+
+// A layer of lava counts the ticks for which it stays molten. It hardens all at once, into columns
+// that come from that count alone, whatever lies beneath. The next layer counts from nothing.
+pub spec fn is_tick_of_cooling(before: Cell, after: Cell) -> Bool {
+  if after.units() != before.units() { return false }
+  if before.lava > 0 and after.heat > hardening_heat {
+    return after.lava == before.lava
+      and after.ticks_molten == before.ticks_molten + 1
+      and after.grain == before.grain
+  }
+
+  after.lava == 0
+    and after.ticks_molten == 0
+    and after.grain == if before.lava > 0 { columns_after(before.ticks_molten) } else { before.grain }
+}
+
 pub spec fn cools_in_place(before: [Cell], after: [Cell]) -> Bool {
   before.size == after.size
-    and every at in 0..before.size { after[at].units() == before[at].units() }
+    and every at in 0..before.size { is_tick_of_cooling(before[at], after[at]) }
 }
 
 // All that a tick does to a map: its lava makes some moves, and then cools where it lies.

@@ -1,3 +1,4 @@
+import ./cell { Grain }
 import ./fixtures { flat, middle, rough }
 import ./grid { place_at }
 
@@ -76,6 +77,27 @@ test "columns are broad in a flow's sheltered middle, and slender at its edge" {
   seabed.pour_and_wait(middle, 70)
   expect seabed.cells[middle].grain == :broad
   expect seabed.cells[middle + 2].rock > 0 and seabed.cells[middle + 2].grain == :slender
+}
+
+test "a cell's columns are its top layer's, whether that's broader or more slender" {
+  var cells = flat(40)
+  cells[middle].ground = 1
+  var well = Seabed(cells)
+  var grains = List<Grain>()
+  for depth in [10, 1, 1, 10] {
+    well.pour_and_wait(middle, depth)
+    grains.push(well.cells[middle].grain)
+  }
+
+  expect grains == [:broad, :medium, :medium, :broad]
+}
+
+test "a thin flow that the sea chills buries a broad column" {
+  var cells = flat(0)
+  cells[middle] = Cell { ground: -3, rock: 4, grain: :broad }
+  var seabed = Seabed(cells)
+  seabed.pour_and_wait(middle, 1)
+  expect seabed.cells[middle] == Cell { ground: -3, rock: 5, grain: :slender }
 }
 
 test "on any ground, all the lava has turned to cool rock within 70 ticks" (

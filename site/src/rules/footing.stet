@@ -12,7 +12,7 @@ pub fn can_step(from: Cell, to: Cell) -> Bool {
   is_footing(to) and (to.solid_height() - from.solid_height()).abs() <= step_limit
 }
 
-// The next three functions say what the brief means by a chain. They don't call the ones
+// The functions below say what the brief means by a chain. They don't call the ones
 // above, so a slip there fails a proof.
 pub spec fn is_cool_and_dry(cell: Cell) -> Bool {
   cell.lava == 0 and cell.heat == 0 and not cell.is_volcano and cell.ground + cell.rock > 0
@@ -30,4 +30,11 @@ pub spec fn is_chain(seabed: Seabed, chain: [Place], from: Place, to: Place) -> 
     and chain[chain.size - 1] == to
     and is_cool_and_dry(seabed.cells[from])
     and every i in 1..chain.size { is_step(seabed, chain[i - 1], chain[i]) }
+}
+
+// Unlike a List, this has no limit on its size, so a proof can always add a step to it.
+pub spec data Walk { chain: List<Place> }
+
+pub spec fn can_reach(seabed: Seabed, from: Place, to: Place) -> Bool {
+  any walk: Walk { is_chain(seabed, walk.chain, from, to) }
 }

@@ -1,7 +1,7 @@
 // One try at one crossing, from the first throw to the goat's verdict. Time passes in ticks.
 import ./aim { Aim }
 import ./cell { Cell, Units }
-import ./goat { Trek, is_best_try, try_crossing }
+import ./goat { Trek, is_best_try, reveals_steep_steps, try_crossing }
 import ./grid { Place }
 import ./laws { flows_and_cools, keeps_rock, spares_volcano }
 import ./level { Level, goat_home }
@@ -25,10 +25,12 @@ pub type Game {
 }
   // Every unit of lava is in the volcano, in the air or on the map.
   claim @reserve + @blobs.sum(blob => blob.units) + @seabed.units() == @level.supply
-  // While the goat is out, nothing can land on it, and its path is right for the map as it is now.
+  // While the goat is out, nothing can land on it, and its path and the steps that it blames are
+  // right for the map as it is now.
   claim match @stage {
-    :walking(trek, _) | :judged(trek) =>
-      @blobs.is_empty() and is_best_try(@seabed, trek, goat_home, @level.goal)
+    :walking(trek, _) | :judged(trek) => @blobs.is_empty()
+      and is_best_try(@seabed, trek, goat_home, @level.goal)
+      and reveals_steep_steps(@seabed, trek, goat_home)
     else => true
   }
 

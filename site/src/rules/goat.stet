@@ -1,5 +1,5 @@
 // The goat's try at the crossing.
-import ./footing { is_chain, is_footing, step_limit }
+import ./footing { can_reach, is_chain, is_cool_and_dry, is_footing, step_limit }
 import ./grid { Place, are_adjacent, cell_count, center, neighbors }
 import ./seabed { Seabed }
 import ./survey
@@ -35,8 +35,35 @@ spec fn is_too_steep(seabed: Seabed, step: SteepStep) -> Bool {
     and not (-step_limit <= step.rise <= step_limit)
 }
 
+// The step leads from where the goat can get, to cool, dry ground next door where it can't.
+spec fn bars_the_way(seabed: Seabed, start: Place, from: Place, to: Place) -> Bool {
+  are_adjacent(from, to)
+    and is_cool_and_dry(seabed.cells[to])
+    and can_reach(seabed, start, from)
+    and not can_reach(seabed, start, to)
+}
+
+// A goat that fails names every step that barred its way and no other, and each is too steep.
+pub spec fn reveals_steep_steps(seabed: Seabed, trek: Trek, start: Place) -> Bool {
+  if trek.has_crossed { return trek.steep_steps.is_empty() }
+  are_all_named = every from: Place {
+    every to: Place {
+      if bars_the_way(seabed, start, from, to) { names(trek.steep_steps, from, to) }
+    }
+  }
+
+  are_all_named and every step in trek.steep_steps {
+    is_too_steep(seabed, step) and bars_the_way(seabed, start, step.from, step.to)
+  }
+}
+
+spec fn names(steps: [SteepStep], from: Place, to: Place) -> Bool {
+  any step in steps { step.from == from and step.to == to }
+}
+
 pub fn try_crossing(seabed: Seabed, start: Place, goal: Place) -> Trek {
   claim is_best_try(seabed, result, start, goal)
+  claim reveals_steep_steps(seabed, result, start)
 
   // The goat never blames a step that it could have taken.
   claim every step in result.steep_steps { is_too_steep(seabed, step) }
@@ -62,6 +89,9 @@ pub fn try_crossing(seabed: Seabed, start: Place, goal: Place) -> Trek {
 fn closest_reached(distances: [Int?], goal: Place) -> Place? {
   require distances.size == cell_count
   claim if result is some(place) { distances[place] is not none }
+  claim if result is none {
+    every place: Place { distances[place] is none }
+  }
 
   var reached = List<Place>()
   for place in 0..cell_count {
@@ -73,12 +103,43 @@ fn closest_reached(distances: [Int?], goal: Place) -> Place? {
 
 fn steep_steps(seabed: Seabed, distances: [Int?], start: Place) -> List<SteepStep> {
   proved require survey.is_survey(seabed, distances, start)
-  claim every step in result { is_too_steep(seabed, step) }
+  claim every step in result {
+    is_too_steep(seabed, step) and bars_the_way(seabed, start, step.from, step.to)
+  }
+
+  claim every from: Place {
+    every to: Place {
+      if bars_the_way(seabed, start, from, to) { names(result, from, to) }
+    }
+  }
+
+  prove every place: Place {
+    can_reach(seabed, start, place) == (distances[place] is not none)
+  } by {
+    survey.has_distance_just_if_in_reach(seabed, distances, start, place)
+  }
 
   var steps = List<SteepStep>()
   for from in 0..cell_count {
+    invariant every done in 0..from {
+      every to: Place {
+        if bars_the_way(seabed, start, done, to) { names(steps, done, to) }
+      }
+    }
+
     if distances[from] is none { continue }
-    for to in neighbors(from) {
+    around = neighbors(from)
+    for at, to in around {
+      invariant every done in 0..from {
+        every other: Place {
+          if bars_the_way(seabed, start, done, other) { names(steps, done, other) }
+        }
+      }
+
+      invariant every done in around[..at] {
+        if bars_the_way(seabed, start, from, done) { names(steps, from, done) }
+      }
+
       if distances[to] is none and is_footing(seabed.cells[to]) {
         rise = seabed.cells[to].solid_height() - seabed.cells[from].solid_height()
         steps.push(SteepStep { from, to, rise })

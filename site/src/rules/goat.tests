@@ -51,3 +51,31 @@ test "on rough ground, each step that's revealed is too steep" (seed: u16) {
     expect from > 0 and to > 0 and step.rise == to - from and step.rise.abs() > 2
   }
 }
+
+test "from a pit, it reveals all six walls" {
+  var cells = flat(5)
+  cells[middle].ground = 1
+  trek = try_road(cells, 3)
+  expect trek.steep_steps.map(step => step.to).sorted() == neighbors(middle).sorted()
+}
+
+// A plain flood over bare ground, which shares nothing with the survey.
+fn flood(cells: [Cell], start: Place) -> Set<Place> {
+  var reached = Set.of([start]), waiting: List<Place> = [start]
+  while waiting.pop() is some(from) {
+    for to in neighbors(from) {
+      is_easy = cells[to].ground > 0 and (cells[to].ground - cells[from].ground).abs() <= 2
+      if is_easy and reached.add(to) { waiting.push(to) }
+    }
+  }
+
+  reached
+}
+
+test "on rough ground, it gets as near to the flag as it can" (seed: u16, goal: Place) {
+  var cells = rough(seed, 0, 7)
+  cells[middle].ground = 4
+  end = try_crossing(Seabed(cells), middle, goal).path.last() else panic("a path has a start")
+  gap = (center(end) - center(goal)).length()
+  for place in flood(cells, middle) { expect gap <= (center(place) - center(goal)).length() }
+}

@@ -65,7 +65,8 @@ pub spec fn is_tick_of_cooling(before: Cell, after: Cell) -> Bool {
 
   after.lava == 0
     and after.ticks_molten == 0
-    and after.grain == if before.lava > 0 { columns_after(before.ticks_molten) } else { before.grain }
+    and after.grain
+      == if before.lava > 0 { columns_after(before.ticks_molten) } else { before.grain }
 }
 
 pub spec fn cools_in_place(before: [Cell], after: [Cell]) -> Bool {

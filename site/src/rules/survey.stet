@@ -1,5 +1,5 @@
 // A breadth-first search of everywhere that the goat can reach.
-import ./footing { can_step, is_chain, is_cool_and_dry, is_footing, is_step }
+import ./footing { Walk, can_reach, can_step, is_chain, is_cool_and_dry, is_footing, is_step }
 import ./grid { Place, cell_count, neighbors }
 import ./seabed { Seabed }
 
@@ -130,4 +130,50 @@ pub proof fn no_chain_is_shorter(
   if is_chain(seabed, chain, start, end) {
     prove every i in 0..chain.size { is_within(distances, chain[i], i) }
   }
+}
+
+pub proof fn has_distance_just_if_in_reach(
+  seabed: Seabed,
+  distances: [Int?],
+  start: Place,
+  end: Place,
+) {
+  require is_survey(seabed, distances, start)
+  claim can_reach(seabed, start, end) == (distances[end] is not none)
+
+  if distances[end] is some(distance) {
+    traces_back(seabed, distances, start, end, distance)
+  } else {
+    prove every walk: Walk { not is_chain(seabed, walk.chain, start, end) } by {
+      no_chain_is_shorter(seabed, distances, walk.chain, start, end)
+    }
+  }
+}
+
+proof fn traces_back(seabed: Seabed, distances: [Int?], start: Place, end: Place, distance: Int) {
+  require leads_back(seabed, distances, start) and distances[end] == some(distance)
+  claim can_reach(seabed, start, end)
+  decreases distance
+
+  if distance == 0 {
+    reaches_by(seabed, Walk { chain: [start] }, start, end)
+  } else {
+    prove every from: Place {
+      if distances[from] == some(distance - 1) and is_step(seabed, from, end) {
+        can_reach(seabed, start, end)
+      }
+    } by {
+      traces_back(seabed, distances, start, from, distance - 1)
+      prove every walk: Walk {
+        if is_chain(seabed, walk.chain, start, from) { can_reach(seabed, start, end) }
+      } by {
+        reaches_by(seabed, Walk { chain: walk.chain + [end] }, start, end)
+      }
+    }
+  }
+}
+
+proof fn reaches_by(seabed: Seabed, walk: Walk, start: Place, end: Place) {
+  require is_chain(seabed, walk.chain, start, end)
+  claim can_reach(seabed, start, end)
 }

@@ -33,6 +33,9 @@ test "a road that stops at the cliffs earns nothing, and the steep steps turn re
   wait(12s)
   expect text_of(tab, "#report").contains("The red steps are too steep, as its limit is 2.")
   expect color_at(tab, cliff_top).r > color_at(tab, cliff_top).g + 30
+  tag = spot(tab, 16, 7, 7)
+  across_tag = List.filled_by(13, x => color_at(tab, tag + Point { x: F64(x - 6) }))
+  expect across_tag.any(ink => ink.g > 170) and across_tag.any(paper => paper.g == 16)
   expect text_of(tab, ".goals .lit") == ""
   tab.click("Crossings")
   expect tab.is_visible("White Cliffs, 0 stars")

@@ -38,6 +38,12 @@ pub fn Picture.advance(edit self, game: Game, landed: [Blob], seconds: F64) {
 
 // `tick_share` is how much of the time to the next tick has passed.
 pub fn Picture.draw(self, brush: Brush, game: Game, aim: Aim, tick_share: F64) {
+  claim if game.stage is :judged(trek) {
+    trail.draw_steep_steps(steps: trek.steep_steps) called
+  } else {
+    trail.draw_steep_steps never called
+  }
+
   order = brush.camera.back_to_front()
   sky.draw(brush)
   @draw_sea(brush, game, order)

@@ -21,17 +21,47 @@ pub fn draw_footprint(brush: Brush, place: Place, look: Look) {
   })
 }
 
+// One of the steps to the cell has this rise, and none is gentler, whether it's up or down.
+spec fn is_least_rise(steps: [SteepStep], place: Place, rise: Int) -> Bool {
+  (any step in steps { step.to == place and step.rise == rise })
+    and every step in steps { step.to != place or rise.abs() <= step.rise.abs() }
+}
+
+fn least_rises(steps: [SteepStep]) -> Map<Place, Int> {
+  claim every step in steps { result.has(step.to) }
+  claim every place, rise in result { is_least_rise(steps, place, rise) }
+
+  var least = Map<Place, Int>()
+  for step in steps {
+    if least.get(step.to) is some(rise) and rise.abs() < step.rise.abs() { continue }
+    least[step.to] = step.rise
+  }
+
+  least
+}
+
 // Marks each cell that the goat couldn't step onto, with the least of the steps to it.
 pub fn draw_steep_steps(brush: Brush, steps: [SteepStep], looks: [Look]) {
-  var least = Map<Place, Int>()
-  for step in steps.sorted_by(step => -step.rise.abs()) { least[step.to] = step.rise }
-  tag_size = (brush.camera.scale * 0.32).clamp(9.0, 14.0)
-  pulse = 0.45 + 0.15 * (brush.seconds * 4.0).sin()
-  for place, rise in least {
-    top = brush.camera.project(center(place), looks[place].height)
-    outline = brush.hexagon(top, size: 0.92)
-    brush.fill(outline, hex(0xff2d55).css(opacity: pulse))
-    brush.line(outline, "#ff2d55", 2.0, is_closed: true)
-    brush.tag(top, if rise > 0 { "↑{rise}" } else { "↓{-rise}" }, "#a3102f", size: tag_size)
+  claim before draw_red_cell(_, place, rise, _) { is_least_rise(steps, place, rise) }
+  claim every step in steps { draw_red_cell(place: step.to) called }
+
+  for place, rise in least_rises(steps) { draw_red_cell(brush, place, rise, looks[place]) }
+}
+
+fn draw_red_cell(brush: Brush, place: Place, rise: Int, look: Look) {
+  claim Brush.tag called
+  claim before Brush.tag(middle: middle, text: text) {
+    text == tag_text(rise) and identical(middle, brush.camera.project(center(place), look.height))
   }
+
+  top = brush.camera.project(center(place), look.height)
+  outline = brush.hexagon(top, size: 0.92)
+  pulse = 0.45 + 0.15 * (brush.seconds * 4.0).sin()
+  brush.fill(outline, hex(0xff2d55).css(opacity: pulse))
+  brush.line(outline, "#ff2d55", 2.0, is_closed: true)
+  brush.tag(top, tag_text(rise), "#a3102f", size: (brush.camera.scale * 0.32).clamp(9.0, 14.0))
+}
+
+fn tag_text(rise: Int) -> Text {
+  if rise > 0 { "↑{rise}" } else { "↓{-rise}" }
 }

@@ -107,9 +107,10 @@ fn has_ink(tab: BrowserTab, at: Point) -> Bool {
   [-3.0, -2.0, 2.0, 3.0].any(x => color_at(tab, at + Point { x }).r < 120)
 }
 
-test "a beach has its height written on it only when that's asked for" {
+test "a beach on either side of the goat has its height written on it only when that's asked for" {
   tab = open_game()
-  beach = spot(tab, 4, 10, 1)
+  (column, row) = each((4, 10), (1, 9))
+  beach = spot(tab, column, row, 1)
   expect not has_ink(tab, beach)
   tab.press("h")
   wait(500ms)

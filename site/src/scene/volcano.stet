@@ -21,6 +21,8 @@ pub fn draw(brush: Brush, game: Game, tick_share: F64) {
     else 0.0
   squash = 0.012 * (brush.seconds * 1.8).sin() + 0.14 * effort * (effort * 11.0).sin()
   brush.figure(foot(brush), () => {
+    // On a flattened map it fades, to show the cells behind it.
+    brush.pen.global_alpha = 0.3 + 0.7 * brush.camera.relief
     brush.pen.scale(1.0 + squash * 0.4, 1.0 - squash)
     draw_smoke(brush)
     draw_cone(brush.pen)

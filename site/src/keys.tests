@@ -1,4 +1,4 @@
-import test_tabs
+import test_tabs { BrowserTab }
 import ./playing { open_game, text_of }
 
 with test_tabs
@@ -24,5 +24,26 @@ test "the keys rest while the help is open" {
   tab.click("How to play")
   expect tab.is_visible("A small volcano wants a road")
   for key in ["l", "escape", "l"] { tab.press(key) }
+  expect text_of(tab, "#reserve") == "240 of 270"
+}
+
+fn hold(tab: BrowserTab, key: Str) {
+  tab.key_down(key)
+  for _ in 0..3 { tab.key_repeat(key) }
+  tab.key_up(key)
+}
+
+test "a held key throws or undoes only once, but sweeps the aim" {
+  tab = open_game()
+  for key in ["l", "l", "l"] { hold(tab, key) }
+  expect text_of(tab, "#reserve") == "180 of 270"
+  for key in ["z", "up", "right"] { hold(tab, key) }
+  expect text_of(tab, "#reserve, #direction, #strength") == "210 of 270|12° right|24%"
+}
+
+test "a key that's held on the Lob button throws only once" {
+  tab = open_game()
+  tab.focus("Lob")
+  hold(tab, each("space", "enter"))
   expect text_of(tab, "#reserve") == "240 of 270"
 }

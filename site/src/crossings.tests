@@ -20,6 +20,21 @@ test "a win earns stars that outlast a reload, and leads to the next crossing" {
   expect tab.is_visible("The Shallows, 3 stars") and tab.is_visible("Stepping Stones, 0 stars")
 }
 
+test "a worse try takes no star away, even one that another tab has saved unnoticed" {
+  set_time_limit(180s)
+  tab = open_game()
+  for _ in 0..2 { lob(tab, 10, 0, :small) }
+  bridge_the_shallows(tab)
+  saved = `{"stars":{"The Shallows":["crossing","par"],"The Trench":["crossing"]}}`
+  tab.store(:local, "causeway", saved, is_heard: false)
+  tab.click("Send the goat")
+  wait(14s)
+  expect text_of(tab, ".goals .lit") == "Get the goat across|6/6 broad columns"
+  tab.reload()
+  tab.click("Crossings")
+  expect tab.is_visible("The Shallows, 3 stars") and tab.is_visible("The Trench, 1 star")
+}
+
 test "a road that stops at the cliffs earns nothing, and the steep steps turn red" {
   set_time_limit(180s)
   tab = open_game()

@@ -7,6 +7,21 @@ import ./rules/stars { Star, merged }
 data Progress { level: Text = "", stars: Map<Text, List<Star>> = Map() }
 Progress is Json
 
+spec fn Progress.holds(self, level: Str, star: Star) -> Bool {
+  @stars.get(level) is some(kept) and kept.has(star)
+}
+
+fn Progress.award(edit self, level: Str, earned: [Star]) {
+  // No crossing loses a star, and this one gains just those that were earned.
+  claim every name: Text {
+    every star: Star {
+      @holds(name, star) == ((old self).holds(name, star) or (name == level and earned.has(star)))
+    }
+  }
+
+  @stars[level] = merged(@stars.get(level) else [], earned)
+}
+
 live saved = storage.slot("causeway", Progress {})
 
 pub live last_level = @saved.value.level
@@ -15,6 +30,4 @@ pub fn stars_of(level: Str) -> List<Star> { @saved.value.stars.get(level) else [
 
 pub fn remember_level(level: Text) { @saved.change(it => it.level = level) }
 
-pub fn award(level: Text, earned: List<Star>) {
-  @saved.change(it => it.stars[level] = merged(it.stars.get(level) else [], earned))
-}
+pub fn award(level: Text, earned: List<Star>) { @saved.change(it => it.award(level, earned)) }

@@ -1,9 +1,9 @@
 // One try at one crossing, from the first throw to the goat's verdict. Time passes in ticks.
 import ./aim { Aim }
-import ./cell { Cell, Units }
+import ./cell { Cell, Units, eruption_heat }
 import ./goat { Trek, is_best_try, reveals_steep_steps, try_crossing }
 import ./grid { Place }
-import ./laws { flows_and_cools, keeps_rock, spares_volcano }
+import ./laws { flows_and_cools, is_no_hotter, keeps_rock, spares_volcano }
 import ./level { Level, goat_home }
 import ./seabed { Seabed }
 
@@ -12,6 +12,8 @@ pub const ticks_per_hop = 2
 // A blob in the air. It lands when it has flown for all of its `flight_ticks`.
 pub data Blob { units: Int, landing: Place, flight_ticks: Int, ticks_flown: Int = 0 }
   where units > 0
+
+spec fn Blob.is_due(self) -> Bool { @ticks_flown + 1 >= @flight_ticks }
 
 pub type Stage = building | cooling | walking(trek: Trek, ticks: Int) | judged(trek: Trek)
 
@@ -25,16 +27,19 @@ pub type Game {
 }
   // Every unit of lava is in the volcano, in the air or on the map.
   claim @reserve + @blobs.sum(blob => blob.units) + @seabed.units() == @level.supply
-  // While the goat is out, nothing can land on it, and its path and the steps that it blames are
-  // right for the map as it is now.
+  // While the goat is out, everything has landed and cooled, and its path and the steps that it
+  // blames are right for the map as it is now.
   claim match @stage {
     :walking(trek, _) | :judged(trek) => @blobs.is_empty()
+      and @seabed.is_cool()
       and is_best_try(@seabed, trek, goat_home, @level.goal)
       and reveals_steep_steps(@seabed, trek, goat_home)
     else => true
   }
 
 pub fn Game.new(level: Level) -> Game {
+  claim result.level == level and result.reserve == level.supply
+
   Game { level, seabed: Seabed(level.cells()), reserve: level.supply }
 }
 
@@ -51,9 +56,13 @@ pub fn Game.can_throw(self) -> Bool {
 
 // The last blob is whatever is left, if that's less than the size that was chosen.
 pub fn Game.throw(edit self, aim: Aim) {
-  claim identical(@seabed, old @seabed)
+  claim identical(@seabed, old @seabed) and identical(@level, old @level)
   claim if old @can_throw() {
     @reserve == max(0, old @reserve - aim.size.units)
+      and @throws == old @throws + 1
+      and @blobs.last() is some(blob)
+      and @blobs == old @blobs + [blob]
+      and blob.landing == aim.landing()
   } else {
     identical(self, old self)
   }
@@ -69,9 +78,18 @@ pub fn Game.throw(edit self, aim: Aim) {
   @stage = if @reserve == 0 { :cooling } else { :building }
 }
 
+spec fn Game.differs_only_in_stage(self, other: Game) -> Bool {
+  identical(@level, other.level)
+    and identical(@seabed, other.seabed)
+    and @reserve == other.reserve
+    and @blobs == other.blobs
+    and @throws == other.throws
+}
+
 // The goat sets out as soon as everything has landed and cooled.
 pub fn Game.call_goat(edit self) {
-  claim identical(@seabed, old @seabed)
+  claim @differs_only_in_stage(old self)
+  claim if old @stage is :building { @stage is :cooling } else { @stage == old @stage }
 
   if @stage is :building { @stage = :cooling }
 }
@@ -90,16 +108,43 @@ spec fn has_landed(blobs: [Blob], before: [Cell], after: [Cell]) -> Bool {
 // Returns the blobs that have just landed.
 pub fn Game.tick(edit self) -> List<Blob> {
   claim keeps_rock(old @seabed.cells, @seabed.cells)
-  claim if every blob in old @blobs { not (old @seabed).cells[blob.landing].is_volcano } {
-    spares_volcano(old @seabed.cells, @seabed.cells)
+
+  // No aim reaches the volcano, as aim.tests shows by trying them all.
+  spec all_miss_volcano = every blob in old @blobs {
+    not (old @seabed).cells[blob.landing].is_volcano
   }
+
+  claim if all_miss_volcano { spares_volcano(old @seabed.cells, @seabed.cells) }
 
   // Lava only gets to a cell by landing there, or by running down from next door.
   claim (result.is_empty() and identical(@seabed, old @seabed)) or any poured: List<Cell> {
     has_landed(result, old @seabed.cells, poured) and flows_and_cools(poured, @seabed.cells)
   }
 
-  claim if old @is_still() and old @stage is :cooling { @stage is :walking(_, _) }
+  // Unless more lands, the highest heat on the map falls.
+  claim every limit in 1..=eruption_heat {
+    if result.is_empty() and is_no_hotter(old @seabed.cells, limit) {
+      is_no_hotter(@seabed.cells, limit - 1)
+    }
+  }
+
+  claim if is_no_hotter(@seabed.cells, 0) { @seabed.is_cool() }
+
+  // Each blob flies on until its time is up, and lands where it was thrown.
+  claim result == (old @blobs).filter(blob => blob.is_due())
+  claim @blobs == (old @blobs)
+    .filter(blob => not blob.is_due())
+    .map(blob => Blob { ..blob, ticks_flown: blob.ticks_flown + 1 })
+  claim identical(@level, old @level) and @reserve == old @reserve and @throws == old @throws
+
+  // The goat sets out once it's called and all is still, walks its whole path, and gives a verdict.
+  claim match old @stage {
+    :cooling if old @is_still() => @stage is :walking(_, 0)
+    :walking(trek, ticks) if ticks < (trek.path.size - 1) * ticks_per_hop =>
+      @stage is :walking(same, later) and same == trek and later == ticks + 1
+    :walking(trek, _) => @stage == :judged(trek)
+    else => @stage == old @stage
+  }
 
   if @is_still() or @stage is :walking(_, _) | :judged(_) {
     @move_goat()
@@ -111,6 +156,10 @@ pub fn Game.tick(edit self) -> List<Blob> {
     invariant flying.sum(blob => blob.units) + @seabed.units()
       == @blobs[..at].sum(blob => blob.units) + old @seabed.units()
     invariant has_landed(landed, old @seabed.cells, @seabed.cells)
+    invariant if landed.is_empty() { identical(@seabed, old @seabed) }
+
+    // The prover can find this for itself, but slowly.
+    invariant if all_miss_volcano { spares_volcano(old @seabed.cells, @seabed.cells) }
 
     if blob.ticks_flown + 1 < blob.flight_ticks {
       flying.push(Blob { ..blob, ticks_flown: blob.ticks_flown + 1 })
@@ -127,7 +176,7 @@ pub fn Game.tick(edit self) -> List<Blob> {
 
 fn Game.move_goat(edit self) {
   @stage = match @stage {
-    :cooling if @blobs.is_empty() => :walking(try_crossing(@seabed, goat_home, @level.goal), 0)
+    :cooling if @is_still() => :walking(try_crossing(@seabed, goat_home, @level.goal), 0)
     :walking(trek, ticks) if ticks < trek.steps() * ticks_per_hop => :walking(trek, ticks + 1)
     :walking(trek, _) => :judged(trek)
     else => return

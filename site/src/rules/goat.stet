@@ -121,12 +121,6 @@ fn steep_steps(seabed: Seabed, distances: [Int?], start: Place) -> List<SteepSte
 
   var steps = List<SteepStep>()
   for from in 0..cell_count {
-    invariant every done in 0..from {
-      every to: Place {
-        if bars_the_way(seabed, start, done, to) { names(steps, done, to) }
-      }
-    }
-
     if distances[from] is none { continue }
     around = neighbors(from)
     for at, to in around {

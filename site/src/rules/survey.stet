@@ -103,8 +103,10 @@ pub fn path_to(seabed: Seabed, distances: [Int?], start: Place, end: Place) -> L
 
   var path: List<Place> = [end]
   while distances[path[0]] is some(distance) and distance > 0 {
-    // The path grows backward from the end, and is a chain at every moment.
+    // The path grows backward from the end.
     invariant path.size > 0 and path[path.size - 1] == end
+
+    // It's a chain at every moment.
     invariant every i in 1..path.size { is_step(seabed, path[i - 1], path[i]) }
     invariant distances[path[0]] is some(left) and distances[end] == some(left + path.size - 1)
 
@@ -144,12 +146,14 @@ pub proof fn has_distance_just_if_in_reach(
   if distances[end] is some(distance) {
     traces_back(seabed, distances, start, end, distance)
   } else {
+    // Any chain to this cell would have given it a distance.
     prove every walk: Walk { not is_chain(seabed, walk.chain, start, end) } by {
       no_chain_is_shorter(seabed, distances, walk.chain, start, end)
     }
   }
 }
 
+// A cell with a distance is a step on from a closer one, so a chain to that one can be extended.
 proof fn traces_back(seabed: Seabed, distances: [Int?], start: Place, end: Place, distance: Int) {
   require leads_back(seabed, distances, start) and distances[end] == some(distance)
   claim can_reach(seabed, start, end)

@@ -1,6 +1,7 @@
 import test_tabs { BrowserTab, css, wait }
+import ./rules/aim { BlobSize }
 import ./rules/grid { Point }
-import ./playing { click_at, color_at, open_game, point_at, sea, spot, text_of }
+import ./playing { click_at, color_at, lob, open_game, point_at, sea, spot, text_of }
 
 with test_tabs
 
@@ -22,6 +23,19 @@ test "a click turns a patch of sea into glowing lava, and then into gray rock" {
   wait(7s)
   rock = color_at(tab, top)
   expect (rock.r - rock.g).abs() < 15 and rock.b > rock.r
+}
+
+test "a Spit is drawn as dark, slender columns, and a Whopper's middle as a pale, broad one" {
+  set_time_limit(120s)
+  (size, height, grain, darkest, palest) =
+    each((BlobSize.small, 2, "slender", 80, 101), (BlobSize.large, 3, "broad", 149, 184))
+  tab = open_game()
+  lob(tab, 12, 8, size)
+  wait(10s)
+  expect text_of(tab, "#target") == "Target: {height} high, {grain}"
+  tab.type("Strength", "0")
+  wait(500ms)
+  expect darkest <= color_at(tab, spot(tab, 12, 8, height)).r <= palest
 }
 
 test "the sliders and the size set up a throw" {
@@ -57,6 +71,19 @@ test "on a phone, a finger drags to aim and lifts to throw, and a second finger 
   expect text_of(tab, "#reserve, #strength") == "270 of 270|41%"
   tab.finger_up()
   expect text_of(tab, "#reserve, #strength") == "240 of 270|41%"
+}
+
+test "a right click or an interrupted touch throws nothing, and the next touch does" {
+  tab = open_game()
+  bed = spot(tab, 12, 8, -2)
+  point_at(tab, bed)
+  tab.right_click(sea)
+  tab.finger_down(sea, bed.x, bed.y)
+  tab.cancel_touch()
+  expect text_of(tab, "#reserve") == "270 of 270"
+  tab.finger_down(sea, bed.x, bed.y, finger: 2)
+  tab.finger_up(finger: 2)
+  expect text_of(tab, "#reserve") == "240 of 270"
 }
 
 test "the sound stays off after a reload" {

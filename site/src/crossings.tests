@@ -1,4 +1,4 @@
-import test_tabs { wait }
+import test_tabs { css, wait }
 import ./playing { bridge_the_shallows, color_at, lob, open_game, spot, text_of }
 import ./rules/grid { Point }
 
@@ -33,6 +33,7 @@ test "a worse try takes no star away, even one that another tab has saved unnoti
   tab.reload()
   tab.click("Crossings")
   expect tab.is_visible("The Shallows, 3 stars") and tab.is_visible("The Trench, 1 star")
+  expect tab.count(css("dialog .lit")) == 4
 }
 
 test "a road that stops at the cliffs earns nothing, and the steep steps turn red" {

@@ -139,7 +139,7 @@ pub fn Game.tick(edit self) -> List<Blob> {
 
   // The goat sets out once it's called and all is still, walks its whole path, and gives a verdict.
   claim match old @stage {
-    :cooling if old @is_still() => @stage is :walking(_, 0)
+    :cooling if old @blobs.is_empty() and old @seabed.is_cool() => @stage is :walking(_, 0)
     :walking(trek, ticks) if ticks < (trek.path.size - 1) * ticks_per_hop =>
       @stage is :walking(same, later) and same == trek and later == ticks + 1
     :walking(trek, _) => @stage == :judged(trek)

@@ -19,7 +19,11 @@ pub fn Seabed.new(take cells: List<Cell>) -> Seabed {
 // All the lava on the map, molten or hard.
 pub spec fn Seabed.units(self) -> Int { @cells.sum(cell => cell.units()) }
 
-pub fn Seabed.is_cool(self) -> Bool { @cells.all(cell => cell.is_cool()) }
+pub fn Seabed.is_cool(self) -> Bool {
+  claim result == every cell in @cells { cell.lava == 0 and cell.heat == 0 }
+
+  @cells.all(cell => cell.is_cool())
+}
 
 pub fn Seabed.pour(edit self, place: Place, amount: Units) {
   require amount > 0

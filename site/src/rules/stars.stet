@@ -16,7 +16,7 @@ pub fn broad_columns(seabed: Seabed) -> Int {
 
 pub fn earned(game: Game) -> List<Star> {
   claim result.is_empty() == not game.is_won()
-  claim result.has(:crossing) == game.is_won()
+  claim result.has(:crossing) == (game.stage is :judged(trek) and trek.has_crossed)
   claim result.has(:par) == (game.is_won() and game.throws <= game.level.par)
   claim result.has(:masonry)
     == (game.is_won() and broad_columns(game.seabed) >= game.level.broad_goal)

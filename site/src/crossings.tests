@@ -1,5 +1,5 @@
 import test_tabs { css, wait }
-import ./playing { bridge_the_shallows, color_at, lob, open_game, spot, text_of }
+import ./playing { bridge_the_shallows, choose_crossing, color_at, lob, open_game, spot, text_of }
 import ./rules/grid { Point }
 
 with test_tabs
@@ -74,4 +74,14 @@ test "a save that makes no sense opens the first crossing" {
   tab.store(:local, "causeway", each("nonsense", `{"level":"Atlantis"}`))
   tab.reload()
   expect text_of(tab, "#level") == "The Shallows"
+}
+
+test "a road that's half built is still there after a look at another crossing" {
+  set_time_limit(120s)
+  tab = open_game()
+  lob(tab, 12, 8, :small)
+  wait(4s)
+  choose_crossing(tab, "The Trench")
+  choose_crossing(tab, "The Shallows")
+  expect text_of(tab, "#target, #reserve") == "Target: 2 high, slender|260 of 270"
 }

@@ -17,6 +17,11 @@ pub fn open_game(width: Int = 1100, height: Int = 700) -> BrowserTab {
 
 pub fn text_of(tab: BrowserTab, selector: Str) -> Text { tab.texts(css(selector)).join("|") }
 
+pub fn choose_crossing(tab: BrowserTab, name: Str) {
+  tab.click("Crossings")
+  tab.click("{name}, 0 stars")
+}
+
 // Where the top of a cell is on the canvas, if it has the given height.
 pub fn spot(tab: BrowserTab, column: Int, row: Int, height: Int) -> Point {
   box = tab.bounding_box(sea)

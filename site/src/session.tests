@@ -1,5 +1,8 @@
+import random
 import test_tabs { TestColor, wait }
-import ./playing { bridge_the_shallows, click_at, color_at, lob, open_game, spot, text_of }
+import ./playing {
+  bridge_the_shallows, choose_crossing, click_at, color_at, lob, open_game, spot, text_of,
+}
 import ./rules/grid { Point }
 
 with test_tabs
@@ -73,4 +76,39 @@ test "Undo calls back a goat that was sent by mistake, and keeps the throw befor
   tab = open_game()
   for key in ["l", "g", "g", "z"] { tab.press(key) }
   expect text_of(tab, "#reserve") == "240 of 270" and not tab.is_disabled("Send the goat")
+}
+
+test "whatever is done on whichever crossings, Undo can get back every road on each" {
+  set_time_limit(180s)
+  var rng = random.new(each(1, 2, 3))
+  tab = open_game(width: 400, height: 600)
+
+  // For each crossing, the lava that was left after each step that hasn't been undone.
+  var trails = levels[..3].map(level => List.filled(1, level.supply))
+  var shown = 0
+  for _ in 0..40 {
+    supply = levels[shown].supply
+    left = trails[shown].last() else panic("a trail has a start")
+    match rng.below(7) {
+      0 | 1 => {
+        shown = rng.below(3)
+        choose_crossing(tab, levels[shown].name)
+      }
+      2 => {
+        tab.press("r")
+        if left < supply { trails[shown].push(supply) }
+      }
+      3 => {
+        tab.press("z")
+        if trails[shown].size > 1 { _ = trails[shown].pop() }
+      }
+      else => {
+        tab.press("l")
+        if left > 0 { trails[shown].push(max(0, left - 30)) }
+      }
+    }
+
+    expect text_of(tab, "#reserve").cut(' ').0.to_int() == trails[shown].last()
+    expect tab.is_disabled("Undo") == (trails[shown].size == 1)
+  }
 }

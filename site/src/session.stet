@@ -10,6 +10,8 @@ import ./sound
 
 const ticks_per_second = 8.0
 
+data Attempt { game: Game, history: History<Game> }
+
 pub var game = Game(levels.first_where(level => level.name == progress.last_level) else levels[0])
 pub var aim = Aim { direction: 20, strength: 16 }
 
@@ -19,7 +21,10 @@ pub var tick_share = 0.0
 // This changes whenever the game is swapped for another, so that the picture can start afresh.
 pub var version = 0
 
-var history = History<Game>.new(max_steps: 100)
+var history = new_history()
+
+// The crossings that the player has left, by name, each just as it was left.
+var set_aside = Map<Text, Attempt>()
 
 pub live can_undo = @history.can_undo()
 pub live has_begun = @game.throws > 0 or @game.stage is not :building
@@ -30,11 +35,16 @@ pub live next_level = {
   levels.get(at + 1)
 }
 
+fn new_history() -> History<Game> { History<Game>.new(max_steps: 100) }
+
 pub fn open(level: Level) {
   if level.name == @game.level.name { return }
   progress.remember_level(level.name)
-  @history.clear()
-  @game = Game(level)
+  @set_aside[@game.level.name] = Attempt { game: @game, history: @history }
+  attempt = @set_aside.swap_remove(level.name)
+    else Attempt { game: Game(level), history: new_history() }
+  @game = attempt.game
+  @history = attempt.history
   @version += 1
 }
 

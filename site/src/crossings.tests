@@ -85,3 +85,19 @@ test "a road that's half built is still there after a look at another crossing" 
   choose_crossing(tab, "The Shallows")
   expect text_of(tab, "#target, #reserve") == "Target: 2 high, slender|260 of 270"
 }
+
+test "on a phone, the label of the last throw doesn't hide a step that's too steep" {
+  set_time_limit(180s)
+  tab = open_game(width: 390, height: 800)
+  choose_crossing(tab, "White Cliffs")
+  for column in [7, 11, 14] { lob(tab, column, 8, :large) }
+  tab.click("Send the goat")
+  wait(13s)
+  for (column, row) in [(15, 5), (16, 6), (16, 7), (17, 8)] {
+    tag = spot(tab, column, row, 7)
+    across_tag = List.filled_by(13, x => color_at(tab, tag + Point { x: F64(x - 6) }))
+
+    // A tag's ink and its paper are both at least this red.
+    expect across_tag.all(color => color.r >= 163) and across_tag.any(paper => paper.g == 16)
+  }
+}

@@ -44,6 +44,17 @@ pub fn Picture.draw(self, brush: Brush, game: Game, aim: Aim, tick_share: F64) {
     trail.draw_steep_steps never called
   }
 
+  // Nothing is painted over the steep steps.
+  claim after trail.draw_steep_steps returned _ {
+    Brush.fill never called
+      and Brush.line never called
+      and Brush.oval never called
+      and Brush.glow never called
+      and Brush.band never called
+      and Brush.figure never called
+      and heights.draw never called
+  }
+
   order = brush.camera.back_to_front()
   sky.draw(brush)
   @draw_sea(brush, game, order)

@@ -62,15 +62,13 @@ pub fn Picture.draw(self, brush: Brush, game: Game, aim: Aim, tick_share: F64) {
   @draw_firelight(brush)
   @spray.draw(brush)
   if brush.camera.relief < 0.6 { heights.draw(brush, game.seabed.cells, @looks) }
-  if game.verdict() is some(trek) {
-    trail.draw_steep_steps(brush, trek.steep_steps, @looks)
-    @draw_goat_in_front(brush, game)
-  }
-
+  if game.verdict() is not none { @draw_goat_in_front(brush, game) }
   if game.can_throw() { throws.draw_aim(brush, aim, game.seabed.cells, @looks) }
   for blob in game.blobs {
     throws.draw_blob(brush, blob, @looks[blob.landing].height, tick_share)
   }
+
+  if game.verdict() is some(trek) { trail.draw_steep_steps(brush, trek.steep_steps, @looks) }
 }
 
 fn Picture.draw_sea(self, brush: Brush, game: Game, order: [Place]) {

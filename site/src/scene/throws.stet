@@ -43,8 +43,11 @@ pub fn draw_aim(brush: Brush, aim: Aim, cells: [Cell], looks: [Look]) {
   target = brush.hexagon(brush.camera.project(center(landing), height), size: 0.94)
   brush.fill(target, "#ffb04a80")
   brush.line(target, "#fff1cf", 2.0, is_closed: true)
+
+  // On a tall canvas the road runs downward, so the label goes above, clear of what lies ahead.
+  gap = brush.camera.scale * 0.9 + 12.0
   brush.tag(
-    end + xy(0.0, brush.camera.scale * 0.9 + 12.0),
+    end + xy(0.0, if brush.camera.is_tall { -gap } else { gap }),
     words.describe(cells[landing]),
     "#0c1a2ed0",
   )

@@ -101,3 +101,10 @@ test "on a phone, the label of the last throw doesn't hide a step that's too ste
     expect across_tag.all(color => color.r >= 163) and across_tag.any(paper => paper.g == 16)
   }
 }
+
+test "a double click on a crossing opens it, and throws nothing" {
+  tab = open_game()
+  tab.click("Crossings")
+  tab.double_click("The Trench, 0 stars")
+  expect text_of(tab, "#level, #reserve") == "The Trench|420 of 420"
+}

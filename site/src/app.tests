@@ -160,3 +160,30 @@ test "pressing things at random breaks nothing" {
   set_time_limit(240s)
   open_game().run_random_steps(40)
 }
+
+test "a double click that closes a dialog does nothing to the game behind it" {
+  set_time_limit(180s)
+  (width, height) = each((390, 640), (900, 700))
+  tab = open_game(width: width, height: height)
+  (tool, button) = each(("Crossings", "Close"), ("How to play", "Back to the sea"))
+  tab.click(tool)
+  tab.double_click(button)
+  wait(1s)
+  expect tab.count(css("dialog")) == 0 and tab.is_disabled("Undo")
+
+  // A click outside a dialog closes it too.
+  for target in [sea, "Lob", "Send the goat"] {
+    box = tab.bounding_box(target)
+    tab.click(tool)
+    dialog = tab.bounding_box(css("dialog"))
+    (x, y) = (box.x + box.width * 0.9, box.y + box.height * 0.9)
+    tab.point_at(css("dialog"), x - dialog.x, y - dialog.y)
+    tab.double_click(css("dialog"))
+    tab.press("escape")
+    wait(1s)
+    expect tab.count(css("dialog")) == 0 and tab.is_disabled("Undo")
+  }
+
+  click_at(tab, spot(tab, 12, 8, -2))
+  expect tab.is_enabled("Undo")
+}

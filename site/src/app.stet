@@ -13,6 +13,11 @@ type Overlay = crossings | help
 view Page() {
   var overlay: Overlay? = none
 
+  fn close_overlay() {
+    @overlay = none
+    stage.ignore_second_click()
+  }
+
   <main class="dark" on.keydown={keys.press(event)}>
     <div class="stage">
       <Sea/>
@@ -22,8 +27,8 @@ view Page() {
       <Report on.show_crossings={@overlay = :crossings}/>
       <Controls/>
     </div>
-    if @overlay == :crossings { <Crossings on.close={@overlay = none}/> }
-    if @overlay == :help { <Help on.close={@overlay = none}/> }
+    if @overlay == :crossings { <Crossings on.close={close_overlay()}/> }
+    if @overlay == :help { <Help on.close={close_overlay()}/> }
     <Tooltips/>
   </main>
 }

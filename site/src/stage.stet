@@ -72,8 +72,16 @@ fn aim_at(event: PointerEvent) -> Bool {
   true
 }
 
+// A dialog closes at the first half of a double click, which leaves the second half to the sea. The
+// runtime drops such a click, but not the pointer's own events.
+pub action ignore_second_click() {
+  restart if running
+
+  await sleep(500ms)
+}
+
 fn press(event: PointerEvent) {
-  if event.button != 0 or is_extra(event) { return }
+  if event.button != 0 or is_extra(event) or ignore_second_click.running { return }
   @held_pointer = event.id
   _ = aim_at(event)
 }

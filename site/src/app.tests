@@ -187,3 +187,9 @@ test "a double click that closes a dialog does nothing to the game behind it" {
   click_at(tab, spot(tab, 12, 8, -2))
   expect tab.is_enabled("Undo")
 }
+
+test "a click on the volcano's face throws nothing" {
+  tab = open_game()
+  click_at(tab, spot(tab, 2, 6, 2) + Point { x: 5.0, y: -37.0 })
+  expect text_of(tab, "#reserve") == "270 of 270"
+}

@@ -2,6 +2,7 @@ import test_tabs { BrowserTab, css, wait }
 import ./rules/aim { BlobSize }
 import ./rules/grid { Point }
 import ./playing { click_at, color_at, lob, open_game, point_at, sea, spot, text_of }
+import ./scene/camera { Camera }
 
 with test_tabs
 
@@ -191,5 +192,28 @@ test "a double click that closes a dialog does nothing to the game behind it" {
 test "a click on the volcano's face throws nothing" {
   tab = open_game()
   click_at(tab, spot(tab, 2, 6, 2) + Point { x: 5.0, y: -37.0 })
+  expect text_of(tab, "#reserve") == "270 of 270"
+}
+
+test "wherever the volcano's cone is painted, a click throws nothing" {
+  set_time_limit(180s)
+  (width, height) = each((800, 600), (390, 800))
+  tab = open_game(width: width, height: height)
+  foot = spot(tab, 2, 6, 2)
+  box = tab.bounding_box(sea)
+  spacing = Camera(box.width, box.height).scale / 3.0
+  var cone = List<Point>()
+  for across in -4..=4 {
+    for down in -7..=1 {
+      at = foot + Point { x: F64(across), y: F64(down) } * spacing
+      color = color_at(tab, at)
+
+      // The cone is a dusky red, unlike the grass, the earth and the sea around it.
+      if color.r > color.g + 10 and color.g < min(120, color.b + 18) { cone.push(at) }
+    }
+  }
+
+  expect cone.size > 20
+  for at in cone { click_at(tab, at) }
   expect text_of(tab, "#reserve") == "270 of 270"
 }

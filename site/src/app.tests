@@ -217,3 +217,17 @@ test "wherever the volcano's cone is painted, a click throws nothing" {
   for at in cone { click_at(tab, at) }
   expect text_of(tab, "#reserve") == "270 of 270"
 }
+
+test "the ruler lets the pointer through the volcano, and a heap in front of it needs no ruler" {
+  set_time_limit(120s)
+  tab = open_game()
+  lob(tab, 2, 8, :large)
+  lob(tab, 2, 8, :large)
+  wait(9s)
+  tab.type("Direction", "0")
+  point_at(tab, spot(tab, 2, 6, 2) + Point { y: 18.0 })
+  expect text_of(tab, "#direction") == "90° right"
+  tab.press("h")
+  point_at(tab, spot(tab, 2, 4, 1))
+  expect text_of(tab, "#direction") == "90° left"
+}

@@ -4,6 +4,7 @@ import ./scene/brush { Brush, xy }
 import ./scene/camera { Camera }
 import ./scene/looks { eased }
 import ./scene/picture { Picture }
+import ./scene/volcano
 import ./session
 import ./words
 
@@ -65,7 +66,11 @@ fn fit(canvas: HTMLCanvasElement, pen: CanvasRenderingContext2D) -> (F64, F64) {
 fn aim_at(event: PointerEvent) -> Bool {
   if not (0.0 <= event.x < event.width and 0.0 <= event.y < event.height) { return false }
   camera = Camera(event.width, event.height, relief: @relief)
-  place = camera.place_under(xy(event.x, event.y), session.game.seabed.cells) else return false
+  (pointer, cells) = (xy(event.x, event.y), session.game.seabed.cells[..])
+  place = camera.place_under(pointer, cells) else return false
+
+  // The volcano fades while the heights are shown, and can then be aimed through.
+  if not @shows_heights and volcano.hides(camera, cells, place, pointer) { return false }
   aim = session.aim.toward(place)
   if aim.landing() != place { return false }
   session.set_aim(aim)

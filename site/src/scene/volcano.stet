@@ -1,26 +1,39 @@
 // The volcano, which has a face.
 import browser
 import math { pi }
+import ../rules/cell { Cell }
 import ../rules/game { Game }
-import ../rules/grid { Point, center }
+import ../rules/grid { Place, Point, center }
 import ../rules/level
 import ./brush { Brush, xy }
+import ./camera { Camera }
 import ./color { hex }
 import ./looks { volcano_foot }
 
 // How far the crater is above the foot, in cells.
 const stature = 1.95
 
-fn foot(brush: Brush) -> Point { brush.camera.project(center(level.volcano), volcano_foot) }
+fn foot(camera: Camera) -> Point { camera.project(center(level.volcano), volcano_foot) }
 
-pub fn crater(brush: Brush) -> Point { foot(brush) - xy(0.0, stature * brush.camera.scale) }
+pub fn crater(brush: Brush) -> Point { foot(brush.camera) - xy(0.0, stature * brush.camera.scale) }
+
+// Whether the cone stands in front of a cell, at a point on the screen. Its slopes count as
+// straight.
+pub fn hides(camera: Camera, cells: [Cell], place: Place, point: Point) -> Bool {
+  at = (point - foot(camera)) / camera.scale
+  half_width = (0.54 + (at.y + stature) / 2.0).clamp(0.54, 1.5)
+  is_on_cone = -stature - 0.2 <= at.y <= 0.55 and at.x.abs() <= half_width
+  is_on_cone
+    and camera.back_to_front().last_where(other => other == place or cells[other].is_volcano)
+      != place
+}
 
 pub fn draw(brush: Brush, game: Game, tick_share: F64) {
   // It breathes, and wobbles for a few ticks after each throw.
   effort = game.blobs.last().map(blob => max(0.0, 1.0 - (F64(blob.ticks_flown) + tick_share) / 5.0))
     else 0.0
   squash = 0.012 * (brush.seconds * 1.8).sin() + 0.14 * effort * (effort * 11.0).sin()
-  brush.figure(foot(brush), () => {
+  brush.figure(foot(brush.camera), () => {
     // On a flattened map it fades, to show the cells behind it.
     brush.pen.global_alpha = 0.3 + 0.7 * brush.camera.relief
     brush.pen.scale(1.0 + squash * 0.4, 1.0 - squash)

@@ -1,5 +1,5 @@
-import test_tabs { BrowserTab }
-import ./playing { open_game, text_of }
+import test_tabs { BrowserTab, wait }
+import ./playing { open_game, spot, text_of }
 
 with test_tabs
 
@@ -15,4 +15,18 @@ test "on a short phone, where the road runs across, sliding right turns right" {
   tab = open_game(width: 375, height: 553)
   slide_direction(tab, 0.75)
   expect text_of(tab, "#direction").ends_with("right")
+}
+
+test "in any window, the Direction slider is flipped just when the volcano's right is on the left" {
+  set_time_limit(180s)
+  tab = open_game()
+  for width in [360, 500, 820, 1000] {
+    for height in [520, 640, 800, 1050] {
+      tab.resize(width, height)
+      wait(500ms)
+      slide_direction(tab, 0.75)
+      is_flipped = spot(tab, 12, 10, 0).x < spot(tab, 12, 6, 0).x
+      expect text_of(tab, "#direction").ends_with(if is_flipped { "left" } else { "right" })
+    }
+  }
 }

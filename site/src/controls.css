@@ -88,7 +88,5 @@
   .sliders { display: none }
 }
 
-/* On an upright screen the volcano faces the player, so its right is on the left. */
-@media (max-aspect-ratio: 3/4) {
-  .sliders label:first-child input { direction: rtl }
-}
+/* On a tall canvas the volcano faces the player, so its right is on the left. */
+.sliders .flipped { direction: rtl }

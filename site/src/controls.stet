@@ -2,6 +2,7 @@
 import icons { Icon }
 import ./rules/aim { Aim, BlobSize }
 import ./session
+import ./stage
 import ./words
 
 pub view Controls() {
@@ -55,6 +56,7 @@ view Sliders() {
       <input
         type="range"
         aria-label="Direction"
+        class.flipped={stage.is_tall}
         min="-90"
         max="90"
         value={session.aim.direction}

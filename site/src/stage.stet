@@ -14,6 +14,9 @@ const longest_frame_ms = 250.0
 // The pointer that's pressed on the sea, and will throw when it's lifted.
 var held_pointer: Int? = none
 
+// Whether the map was last drawn with its road running down the screen.
+pub var is_tall = false
+
 // Showing the heights also flattens the map, so that no cell is hidden behind a cliff.
 pub var shows_heights = false
 live relief = if @shows_heights { 0.15 } else { 1.0 }
@@ -38,6 +41,7 @@ fn animate(canvas: HTMLCanvasElement) {
     shown_relief += (@relief - shown_relief) * eased(9.0, seconds)
     (width, height) = fit(canvas, pen)
     camera = Camera(width, height, relief: shown_relief)
+    @is_tall = camera.is_tall
     brush = Brush { pen, camera, seconds: scenery_seconds(now) }
     picture.draw(brush, session.game, session.aim, session.tick_share)
   }

@@ -47,3 +47,10 @@ test "a key that's held on the Lob button throws only once" {
   hold(tab, each("space", "enter"))
   expect text_of(tab, "#reserve") == "240 of 270"
 }
+
+test "a laptop that's zoomed in has no sliders, so its help has to list the keys that aim" {
+  tab = open_game(width: 640, height: 360)
+  expect not tab.is_visible("Direction")
+  tab.click("How to play")
+  expect tab.is_visible("Turn left")
+}

@@ -1,4 +1,4 @@
-import test_tabs { BrowserTab }
+import test_tabs { BrowserTab, css }
 import ./playing { open_game, text_of }
 
 with test_tabs
@@ -53,4 +53,15 @@ test "a laptop that's zoomed in has no sliders, so its help has to list the keys
   expect not tab.is_visible("Direction")
   tab.click("How to play")
   expect tab.is_visible("Turn left")
+}
+
+test "in any window, the help lists every key, and none runs off its side" {
+  set_time_limit(120s)
+  tab = open_game()
+  tab.click("How to play")
+  for (width, height) in [(320, 256), (320, 568), (480, 700), (640, 360), (844, 390), (1200, 700)] {
+    tab.resize(width, height)
+    for command in commands { expect tab.has_text(css("dialog"), command.label) }
+    expect not tab.overflows_horizontally(css("dialog, dialog dl > *"))
+  }
 }

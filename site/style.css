@@ -44,10 +44,14 @@ dialog { border: 1px solid var(--line); background: #12233c }
 dialog h2 { font: 600 1.5rem var(--font-heading); outline: none }
 dialog.help { width: min(40rem, 100vw - 1.5rem); max-width: none }
 dialog.help p { color: inherit }
-dialog.help dl { columns: 3; column-gap: 2rem }
+dialog.help dl { columns: 10rem; column-gap: 2rem }
 dialog.help dl > * { break-inside: avoid }
 dialog.help b { color: #ffb76b }
 
+/* A phone has no keys, but a narrow window may just be zoomed in. */
+@media (max-width: 640px) and (pointer: coarse) {
+  dialog.help dl { display: none }
+}
 
 .dock {
   display: grid;

@@ -23,7 +23,7 @@ pub view Help(on.close) {
       <b>"Mind the goat. "</b>
       "It needs cool, dry ground all the way to the flag, and steps at most {step_limit} up or down. Get it across in no more throws than par for another star."
     </p>
-    <shortcuts.Sheet class="wide-only" commands={keys.commands}/>
+    <shortcuts.Sheet commands={keys.commands}/>
     <footer><button class="primary" on.click={on.close()}>"Back to the sea"</button></footer>
   </Dialog>
 }

@@ -1,4 +1,4 @@
-import test_tabs { BrowserTab, wait }
+import test_tabs { BrowserTab, css, wait }
 import ./playing { open_game, spot, text_of }
 
 with test_tabs
@@ -29,4 +29,9 @@ test "in any window, the Direction slider is flipped just when the volcano's rig
       expect text_of(tab, "#direction").ends_with(if is_flipped { "left" } else { "right" })
     }
   }
+}
+
+test "on the narrowest phone, the Lob button doesn't cover the lava that's left" {
+  tab = open_game(width: 320, height: 568)
+  expect not tab.bounding_box(css("#reserve")).overlaps(tab.bounding_box("Lob"))
 }

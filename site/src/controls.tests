@@ -35,3 +35,14 @@ test "on the narrowest phone, the Lob button doesn't cover the lava that's left"
   tab = open_game(width: 320, height: 568)
   expect not tab.bounding_box(css("#reserve")).overlaps(tab.bounding_box("Lob"))
 }
+
+test "at any width, every control fits in its own box" {
+  set_time_limit(120s)
+  tab = open_game()
+  tab.type("Direction", "90")
+  tab.type("Strength", "100")
+  for width in [320, 340, 360, 375, 641, 781, 1181] {
+    tab.resize(width, 640)
+    expect not tab.overflows_horizontally(css("html, .controls :is(div, label, button, .caption)"))
+  }
+}

@@ -64,3 +64,8 @@ dialog.help b { color: #ffb76b }
 @media (max-width: 640px), (max-height: 500px) {
   .dock { padding: 0.4rem 0.75rem 0.6rem; gap: 0.3rem }
 }
+
+/* This leaves room for the lava's figure. controls.css can't reach inside an icon. */
+@media (max-width: 374px) {
+  .actions svg { display: none }
+}

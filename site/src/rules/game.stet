@@ -39,6 +39,7 @@ pub type Game {
 
 pub fn Game.new(level: Level) -> Game {
   claim result.level == level and result.reserve == level.supply
+  claim result.seabed.cells == level.cells() and result.throws == 0 and result.stage is :building
 
   Game { level, seabed: Seabed(level.cells()), reserve: level.supply }
 }
@@ -57,7 +58,15 @@ pub fn Game.can_throw(self) -> Bool {
 // The last blob is whatever is left, if that's less than the size that was chosen.
 pub fn Game.throw(edit self, aim: Aim) {
   claim identical(@seabed, old @seabed) and identical(@level, old @level)
-  claim if old @can_throw() {
+
+  // A throw is refused only if the lava is gone, or the goat is called, walking or across.
+  spec is_allowed = old @reserve > 0 and match old @stage {
+    :building => true
+    :cooling | :walking(_, _) => false
+    :judged(trek) => not trek.has_crossed
+  }
+
+  claim if is_allowed {
     @reserve == max(0, old @reserve - aim.size.units)
       and @throws == old @throws + 1
       and @blobs.last() is some(blob)
@@ -67,7 +76,9 @@ pub fn Game.throw(edit self, aim: Aim) {
     identical(self, old self)
   }
 
+  // The last throw calls the goat, and no other does.
   claim if old @reserve > 0 and @reserve == 0 { @stage is :cooling }
+  claim if is_allowed and @reserve > 0 { @stage is :building }
 
   if not @can_throw() { return }
   units = min(aim.size.units, @reserve)

@@ -30,6 +30,7 @@ pub fn Seabed.pour(edit self, place: Place, amount: Units) {
   claim @units() == old @units() + amount
   claim keeps_rock(old @cells, @cells)
   claim old @cells[place].is_volcano or spares_volcano(old @cells, @cells)
+  claim if old @cells[place].lava == 0 { @cells[place].heat == eruption_heat }
 
   @cells[place] = @cells[place].with_lava(amount, eruption_heat)
 }

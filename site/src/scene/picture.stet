@@ -44,6 +44,9 @@ pub fn Picture.draw(self, brush: Brush, game: Game, aim: Aim, tick_share: F64) {
     trail.draw_steep_steps never called
   }
 
+  // The ruler measures the map as it is now.
+  claim before heights.draw(cells: cells) { cells == game.seabed.cells }
+
   // Nothing is painted over the steep steps.
   claim after trail.draw_steep_steps returned _ {
     Brush.fill never called

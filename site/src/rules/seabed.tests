@@ -92,6 +92,15 @@ test "a cell's columns are its top layer's, whether that's broader or more slend
   expect grains == [:broad, :medium, :medium, :broad]
 }
 
+test "the sea next door chills lava, however far below it is" {
+  height = each(1, 7, 40)
+  var inland = flat(height)
+  inland[middle].lava = 2
+  var shore = copy inland
+  shore[middle + 1].ground = -1
+  expect cooling.heat_loss(shore, middle) > cooling.heat_loss(inland, middle)
+}
+
 test "a thin flow that the sea chills buries a broad column" {
   var cells = flat(0)
   cells[middle] = Cell { ground: -3, rock: 4, grain: :broad }

@@ -6,6 +6,9 @@ import ./scene/camera { Camera }
 
 pub const sea = css("canvas")
 
+// The directions and strengths of three Whoppers, which make a road to the foot of White Cliffs.
+pub const aims_to_the_cliffs = [(19, 16), (11, 36), (8, 51)]
+
 pub fn open_game(width: Int = 1100, height: Int = 700) -> BrowserTab {
   tab = open_blank_tab()
   tab.resize(width, height)
@@ -41,8 +44,12 @@ pub fn click_at(tab: BrowserTab, at: Point) {
 // Throws by the sliders, since the rock that's already there may hide the cell from a pointer.
 pub fn lob(tab: BrowserTab, column: Int, row: Int, size: BlobSize) {
   aim = Aim {}.toward(place_at(column, row))
-  tab.type("Direction", "{aim.direction}")
-  tab.type("Strength", "{aim.strength}")
+  lob_by_aim(tab, aim.direction, aim.strength, size)
+}
+
+pub fn lob_by_aim(tab: BrowserTab, direction: Int, strength: Int, size: BlobSize) {
+  tab.type("Direction", "{direction}")
+  tab.type("Strength", "{strength}")
   tab.click("{size.label}, {size.units} units")
   tab.click("Lob")
 }

@@ -1,6 +1,8 @@
-// What's kept between visits: the stars that have been earned, and which crossing was open.
+// What's kept between visits: the stars that have been earned, each crossing's road, and which
+// crossing was open.
 import json { Json }
 import storage
+import ./rules/road { TimedMove }
 import ./rules/stars { Star, merged }
 
 // Crossings are known by name, so that adding one doesn't move anybody's stars.
@@ -31,3 +33,18 @@ pub fn stars_of(level: Str) -> List<Star> { @saved.value.stars.get(level) else [
 pub fn remember_level(level: Text) { @saved.change(it => it.level = level) }
 
 pub fn award(level: Text, earned: List<Star>) { @saved.change(it => it.award(level, earned)) }
+
+// Each road has a key of its own, so saving or spoiling one can't touch another, or the stars.
+fn road_key(level: Str) -> Text { "causeway-road/{level}" }
+
+// This is none if nothing is saved, or nothing that can be read.
+pub fn moves_of(level: Str) -> List<TimedMove>? {
+  json.try_decode<List<TimedMove>>(try Storage.get(:local, road_key(level)))
+}
+
+// If the browser refuses, the game plays on, and the next change saves the whole road.
+pub fn remember_moves(level: Str, moves: List<TimedMove>) {
+  // Even a browser that's full lets a key be removed.
+  text: Text? = if moves.is_empty() { none } else { json.encode(moves) }
+  _ = Storage.set(:local, road_key(level), text)
+}

@@ -1,18 +1,24 @@
 // The game that's being played, and everything that the player can do to it.
 import extra/undo { History }
 import ./progress
-import ./rules/aim { Aim }
-import ./rules/game { Blob, Game, ticks_per_hop }
+import ./rules/aim { Aim, BlobSize }
+import ./rules/game { Blob, ticks_per_hop }
 import ./rules/level { Level }
 import ./rules/levels { levels }
+import ./rules/road { Move, Road, replay }
 import ./rules/stars
 import ./sound
 
 const ticks_per_second = 8.0
 
-data Attempt { game: Game, history: History<Game> }
+// Enough for a fresh start and the longest road, which has a call to the goat before each Spit.
+const most_undo_steps =
+  1 + 2 * (levels.map(level => level.supply).max() else 0).ceil_div(BlobSize.small.units)
 
-pub var game = Game(levels.first_where(level => level.name == progress.last_level) else levels[0])
+data Attempt { road: Road, history: History<Road> }
+
+var road = Road(levels.first_where(level => level.name == progress.last_level) else levels[0])
+pub live game = @road.game
 pub var aim = Aim { direction: 20, strength: 16 }
 
 // How much of the time to the next tick has passed, from 0 to 1.
@@ -35,17 +41,40 @@ pub live next_level = {
   levels.get(at + 1)
 }
 
-fn new_history() -> History<Game> { History<Game>.new(max_steps: 100) }
+fn new_history() -> History<Road> { History<Road>.new(max_steps: most_undo_steps) }
+
+// A crossing starts afresh unless it has a saved road that someone could have played.
+fn restored(level: Level) -> Attempt {
+  var attempt = Attempt { road: Road(level), history: new_history() }
+  replayed = replay(level, progress.moves_of(level.name) else []) else return attempt
+  for earlier in replayed.earlier { attempt.history.record(earlier) }
+  attempt.road = replayed.road
+  attempt
+}
+
+task restore_first_crossing { resume(restored(@game.level)) }
+
+fn resume(attempt: Attempt) {
+  @road = attempt.road
+  @history = attempt.history
+  @version += 1
+
+  // A goat that was on its way when the page closed is across once its road is restored.
+  award_stars()
+}
+
+fn award_stars() {
+  if @game.is_won() { progress.award(@game.level.name, stars.earned(@game)) }
+}
+
+// Only the player's own changes are saved, so a tab that's just left open overwrites nothing.
+fn save() { progress.remember_moves(@game.level.name, @road.moves) }
 
 pub fn open(level: Level) {
   if level.name == @game.level.name { return }
   progress.remember_level(level.name)
-  @set_aside[@game.level.name] = Attempt { game: @game, history: @history }
-  attempt = @set_aside.swap_remove(level.name)
-    else Attempt { game: Game(level), history: new_history() }
-  @game = attempt.game
-  @history = attempt.history
-  @version += 1
+  @set_aside[@game.level.name] = Attempt { road: @road, history: @history }
+  resume(@set_aside.swap_remove(level.name) else restored(level))
 }
 
 pub fn set_aim(aim: Aim) { @aim = aim }
@@ -53,27 +82,33 @@ pub fn set_aim(aim: Aim) { @aim = aim }
 pub fn throw() {
   if not @game.can_throw() { return }
   if @game.is_still() { @tick_share = 0.0 }
-  @history.record(@game)
-  @game.throw(@aim)
+  make(:throw(@aim.direction, @aim.strength, @aim.size))
   sound.lob(@aim.size.units)
 }
 
 pub fn call_goat() {
-  if @game.stage is not :building { return }
-  @history.record(@game)
-  @game.call_goat()
+  if @game.stage is :building { make(:call_goat) }
+}
+
+fn make(move: Move) {
+  @history.record(@road)
+  @road.make(move)
+  save()
 }
 
 // Takes back the last throw, call to the goat or fresh start.
 pub fn take_back() {
-  if @history.undo(edit @game) { @version += 1 }
+  if not @history.undo(edit @road) { return }
+  @version += 1
+  save()
 }
 
 pub fn start_over() {
   if not @has_begun { return }
-  @history.record(@game)
-  @game = Game(@game.level)
+  @history.record(@road)
+  @road = Road(@game.level)
   @version += 1
+  save()
 }
 
 // Returns the blobs that landed in that time.
@@ -89,8 +124,8 @@ pub fn advance(seconds: F64) -> List<Blob> {
 }
 
 fn tick() -> List<Blob> {
-  landed = @game.tick()
-  if @game.is_won() { progress.award(@game.level.name, stars.earned(@game)) }
+  landed = @road.tick()
+  award_stars()
   for blob in landed { sound.sizzle(blob.units) }
   if @game.stage is :walking(_, ticks) and ticks % ticks_per_hop == 0 { sound.hoof() }
   if @game.verdict() is some(trek) { sound.verdict(trek.has_crossed) }

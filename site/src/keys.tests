@@ -1,4 +1,4 @@
-import test_tabs { BrowserTab, css }
+import test_tabs { BrowserTab, css, wait }
 import ./playing { open_game, text_of }
 
 with test_tabs
@@ -64,4 +64,18 @@ test "in any window, the help lists every key, and none runs off its side" {
     for command in commands { expect tab.has_text(css("dialog"), command.label) }
     expect not tab.overflows_horizontally(css("dialog, dialog dl > *"))
   }
+}
+
+test "the arrow keys turn with the map" {
+  tab = open_game(width: 600, height: 900)
+  tab.press("down")
+  expect text_of(tab, "#direction, #strength") == "20° right|18%"
+  tab.press("left")
+  expect text_of(tab, "#direction, #strength") == "22° right|18%"
+  tab.resize(1280, 800)
+  wait(500ms)
+  tab.press("down")
+  expect text_of(tab, "#direction, #strength") == "24° right|18%"
+  tab.press("left")
+  expect text_of(tab, "#direction, #strength") == "24° right|16%"
 }

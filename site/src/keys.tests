@@ -1,5 +1,6 @@
 import test_tabs { BrowserTab, css, wait }
-import ./playing { open_game, text_of }
+import ./playing { open_game, spot, text_of }
+import ./rules/grid { Point, columns }
 
 with test_tabs
 
@@ -78,4 +79,44 @@ test "the arrow keys turn with the map" {
   expect text_of(tab, "#direction, #strength") == "24° right|18%"
   tab.press("left")
   expect text_of(tab, "#direction, #strength") == "24° right|16%"
+}
+
+fn aim_of(tab: BrowserTab) -> Aim {
+  direction = tab.value("Direction").to_int() else panic("a slider has a number")
+  strength = tab.value("Strength").to_int() else panic("a slider has a number")
+  Aim { direction, strength }
+}
+
+fn spot_of(tab: BrowserTab, aim: Aim) -> Point {
+  spot(tab, aim.landing() % columns, aim.landing() / columns, 0)
+}
+
+fn label_of(before: Aim, after: Aim) -> Str {
+  if after.strength > before.strength { return "Stronger" }
+  if after.strength < before.strength { return "Weaker" }
+  if after.direction > before.direction { "Turn right" } else { "Turn left" }
+}
+
+test "in any window, each arrow moves the aim the way that it points, as the help says" {
+  set_time_limit(240s)
+  tab = open_game()
+  tab.type("Direction", "-8")
+  for (width, height) in [(375, 553), (390, 800), (700, 750), (600, 900), (900, 600)] {
+    tab.click("How to play")
+    tab.resize(width, height)
+    wait(500ms)
+    help = text_of(tab, "dialog dl")
+    tab.press("escape")
+    for (key, cap, x, y) in [
+      ("right", "→", 1.0, 0.0), ("down", "↓", 0.0, 1.0), ("left", "←", -1.0, 0.0),
+      ("up", "↑", 0.0, -1.0),
+    ] {
+      before = aim_of(tab)
+      for _ in 0..2 { hold(tab, key) }
+      after = aim_of(tab)
+      moved = spot_of(tab, after) - spot_of(tab, before)
+      expect moved.x * x + moved.y * y > moved.length() * 0.9
+      expect help.contains("{label_of(before, after)} {cap}")
+    }
+  }
 }

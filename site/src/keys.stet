@@ -14,11 +14,12 @@ pub type Move =
   | start_over
   | heights
 
-pub const commands: List<Command<Move>> = [
-  Command { id: :turn(-2), label: "Turn left", keys: "up" },
-  Command { id: :turn(2), label: "Turn right", keys: "down" },
-  Command { id: :push(-2), label: "Weaker", keys: "left" },
-  Command { id: :push(2), label: "Stronger", keys: "right" },
+// The arrows turn with the map. On a tall one the volcano faces down, so its right is on the left.
+pub live commands: List<Command<Move>> = [
+  Command { id: :turn(-2), label: "Turn left", keys: if stage.is_tall { "right" } else { "up" } },
+  Command { id: :turn(2), label: "Turn right", keys: if stage.is_tall { "left" } else { "down" } },
+  Command { id: :push(-2), label: "Weaker", keys: if stage.is_tall { "up" } else { "left" } },
+  Command { id: :push(2), label: "Stronger", keys: if stage.is_tall { "down" } else { "right" } },
   Command { id: :choose(:small), label: "Spit", keys: "1" },
   Command { id: :choose(:medium), label: "Dollop", keys: "2" },
   Command { id: :choose(:large), label: "Whopper", keys: "3" },
@@ -32,7 +33,7 @@ pub const commands: List<Command<Move>> = [
 var listener = Listener()
 
 pub fn press(event: KeyEvent) {
-  move = @listener.press(event, commands) else return
+  move = @listener.press(event, @commands) else return
 
   // Holding a key sweeps the aim, but doesn't empty the volcano.
   if event.repeat and move is not (:turn(_) | :push(_)) { return }

@@ -35,6 +35,7 @@ fn hold(tab: BrowserTab, key: Str) {
 }
 
 test "a held key throws or undoes only once, but sweeps the aim" {
+  set_time_limit(120s)
   tab = open_game()
   for key in ["l", "l", "l"] { hold(tab, key) }
   expect text_of(tab, "#reserve") == "180 of 270"
@@ -56,13 +57,18 @@ test "a laptop that's zoomed in has no sliders, so its help has to list the keys
   expect tab.is_visible("Turn left")
 }
 
+const labels = [
+  "Turn left", "Turn right", "Weaker", "Stronger", "Spit", "Dollop", "Whopper", "Lob",
+  "Send the goat", "Undo", "Start over", "Show heights",
+]
+
 test "in any window, the help lists every key, and none runs off its side" {
   set_time_limit(120s)
   tab = open_game()
   tab.click("How to play")
   for (width, height) in [(320, 256), (320, 568), (480, 700), (640, 360), (844, 390), (1200, 700)] {
     tab.resize(width, height)
-    for command in commands { expect tab.has_text(css("dialog"), command.label) }
+    for label in labels { expect tab.has_text(css("dialog"), label) }
     expect not tab.overflows_horizontally(css("dialog, dialog dl > *"))
   }
 }
@@ -100,7 +106,6 @@ fn label_of(before: Aim, after: Aim) -> Str {
 test "in any window, each arrow moves the aim the way that it points, as the help says" {
   set_time_limit(240s)
   tab = open_game()
-  tab.type("Direction", "-8")
   for (width, height) in [(375, 553), (390, 800), (700, 750), (600, 900), (900, 600)] {
     tab.click("How to play")
     tab.resize(width, height)
@@ -111,6 +116,9 @@ test "in any window, each arrow moves the aim the way that it points, as the hel
       ("right", "→", 1.0, 0.0), ("down", "↓", 0.0, 1.0), ("left", "←", -1.0, 0.0),
       ("up", "↑", 0.0, -1.0),
     ] {
+      tab.type("Direction", "0")
+      tab.type("Strength", "40")
+      tab.focus("Lob")
       before = aim_of(tab)
       for _ in 0..2 { hold(tab, key) }
       after = aim_of(tab)

@@ -1,5 +1,8 @@
 import test_tabs { css, wait }
-import ./playing { bridge_the_shallows, choose_crossing, color_at, lob, open_game, spot, text_of }
+import ./playing {
+  bridge_the_shallows, choose_crossing, color_at, fail_at_the_cliffs, goat_white, lob, open_game,
+  spot, text_of,
+}
 import ./rules/grid { Point }
 
 with test_tabs
@@ -107,4 +110,17 @@ test "a double click on a crossing opens it, and throws nothing" {
   tab.click("Crossings")
   tab.double_click("The Trench, 0 stars")
   expect text_of(tab, "#level, #reserve") == "The Trench|420 of 420"
+}
+
+test "on a phone, the goat that failed can be seen" {
+  set_time_limit(180s)
+  tab = open_game(width: 390, height: 800)
+  fail_at_the_cliffs(tab)
+  for (width, height) in [(390, 800), (375, 553), (640, 360)] {
+    tab.resize(width, height)
+    wait(500ms)
+    foot = spot(tab, 16, 8, 3)
+    around = List.filled_by(144, at => foot + Point { x: F64(at % 12 - 5), y: F64(-at / 12) } * 2.0)
+    expect around.count(at => color_at(tab, at) == goat_white) >= 25
+  }
 }

@@ -5,6 +5,7 @@ import ./rules/grid { Point, center, place_at }
 import ./scene/camera { Camera }
 
 pub const sea = css("canvas")
+pub const goat_white = TestColor { r: 255, g: 250, b: 240, a: 255 }
 
 // The directions and strengths of three Whoppers, which make a road to the foot of White Cliffs.
 pub const aims_to_the_cliffs = [(19, 16), (11, 36), (8, 51)]
@@ -60,4 +61,16 @@ pub fn bridge_the_shallows(tab: BrowserTab) {
   wait(7s)
   lob(tab, 9, 8, :large)
   lob(tab, 17, 7, :large)
+}
+
+// The goat stops at column 16 of row 8, which is 3 high, below four steps that are too steep.
+pub fn fail_at_the_cliffs(tab: BrowserTab) {
+  choose_crossing(tab, "White Cliffs")
+  for (direction, strength) in aims_to_the_cliffs {
+    lob_by_aim(tab, direction, strength, :large)
+    wait(9s)
+  }
+
+  tab.click("Send the goat")
+  wait(5s)
 }

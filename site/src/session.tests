@@ -1,13 +1,12 @@
 import random
 import test_tabs { TestColor, wait }
 import ./playing {
-  bridge_the_shallows, choose_crossing, click_at, color_at, lob, open_game, spot, text_of,
+  bridge_the_shallows, choose_crossing, click_at, color_at, goat_white, lob, open_game, spot, text_of,
 }
 import ./rules/grid { Point }
 
 with test_tabs
 
-const goat_white = TestColor { r: 255, g: 250, b: 240, a: 255 }
 const footprint_gold = TestColor { r: 255, g: 215, b: 94, a: 255 }
 
 // From the goat's feet to the middle of its body.

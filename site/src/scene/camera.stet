@@ -3,6 +3,7 @@
 import ../rules/cell { Cell }
 import ../rules/grid { Place, Point, cell_count, center, row_spacing }
 import ./looks { Look }
+import ./patch { Patch }
 
 // The sea is drawn halfway up a unit, so that it's plain whether a cell is awash or dry.
 pub const waterline = 0.5
@@ -45,6 +46,8 @@ pub fn Camera.project(self, point: Point, height: F64) -> Point {
   lift = if above < 0.0 { above * refraction } else { above }
   @middle + @offset(point - map_middle) - Point { y: lift * unit_height * @relief * @scale }
 }
+
+pub fn Camera.canvas(self) -> Patch { Patch.around(@size / 2.0, @size) }
 
 pub fn Camera.horizon(self) -> F64 { @project(Point {}, waterline).y - @scale * 0.6 }
 

@@ -5,7 +5,9 @@ import ../rules/game { Game, ticks_per_hop }
 import ../rules/grid { Place, center }
 import ../rules/level { goat_home }
 import ./brush { Brush, xy }
+import ./camera { Camera }
 import ./looks { Look }
+import ./patch { Patch }
 
 const coat = "#fffaf0"
 const shaded_coat = "#d5cabd"
@@ -26,6 +28,12 @@ fn hop_along(path: [Place], hops: F64) -> Hop {
   done = hops.floor().to_int_clamped(0, last)
   if done == last { return Hop { from: path[last], to: path[last] } }
   Hop { from: path[done], to: path[done + 1], share: hops - F64(done) }
+}
+
+// What a goat that's standing still takes up.
+pub fn patch_at(camera: Camera, place: Place, look: Look) -> Patch {
+  foot = camera.project(center(place), look.height)
+  Patch.around(foot + xy(0.06, -0.42) * camera.scale, xy(1.0, 1.04) * camera.scale)
 }
 
 pub fn draw(brush: Brush, game: Game, hop: Hop, looks: [Look]) {

@@ -3,8 +3,10 @@ import ../rules/game { Game, ticks_per_hop }
 import ../rules/goat { SteepStep }
 import ../rules/grid { Place, center }
 import ./brush { Brush, xy }
+import ./camera { Camera }
 import ./color { hex }
 import ./looks { Look }
+import ./patch { Patch }
 
 pub fn walked(game: Game) -> List<Place> {
   match game.stage {
@@ -40,12 +42,37 @@ fn least_rises(steps: [SteepStep]) -> Map<Place, Int> {
   least
 }
 
-// Marks each cell that the goat couldn't step onto, with the least of the steps to it.
+// A cell that the goat couldn't step onto, the least of the steps to it, and where that's written.
+pub data Tag { place: Place, rise: Int, patch: Patch }
+
+pub spec fn are_tags_for(tags: [Tag], steps: [SteepStep]) -> Bool {
+  (every tag in tags { is_least_rise(steps, tag.place, tag.rise) }) and every step in steps {
+    any tag in tags { tag.place == step.to }
+  }
+}
+
+pub fn lay_out_tags(camera: Camera, steps: [SteepStep], looks: [Look]) -> List<Tag> {
+  claim are_tags_for(result, steps)
+
+  var tags = List<Tag>()
+  for place, rise in least_rises(steps) {
+    size = xy(0.8 + 0.75 * F64(tag_text(rise).char_count()), 1.5) * letter_size(camera)
+    patch = Patch.around(camera.project(center(place), looks[place].height), size)
+    tags.push(Tag { place, rise, patch })
+  }
+
+  tags
+}
+
+fn letter_size(camera: Camera) -> F64 { (camera.scale * 0.32).clamp(9.0, 14.0) }
+
 pub fn draw_steep_steps(brush: Brush, steps: [SteepStep], looks: [Look]) {
   claim before draw_red_cell(_, place, rise, _) { is_least_rise(steps, place, rise) }
   claim every step in steps { draw_red_cell(place: step.to) called }
 
-  for place, rise in least_rises(steps) { draw_red_cell(brush, place, rise, looks[place]) }
+  for tag in lay_out_tags(brush.camera, steps, looks) {
+    draw_red_cell(brush, tag.place, tag.rise, looks[tag.place])
+  }
 }
 
 fn draw_red_cell(brush: Brush, place: Place, rise: Int, look: Look) {
@@ -59,7 +86,7 @@ fn draw_red_cell(brush: Brush, place: Place, rise: Int, look: Look) {
   pulse = 0.45 + 0.15 * (brush.seconds * 4.0).sin()
   brush.fill(outline, hex(0xff2d55).css(opacity: pulse))
   brush.line(outline, "#ff2d55", 2.0, is_closed: true)
-  brush.tag(top, tag_text(rise), "#a3102f", size: (brush.camera.scale * 0.32).clamp(9.0, 14.0))
+  brush.tag(top, tag_text(rise), "#a3102f", size: letter_size(brush.camera))
 }
 
 fn tag_text(rise: Int) -> Text {

@@ -1,9 +1,16 @@
-import test_tabs { css, wait }
+import test_tabs { BrowserTab, css, wait }
 import ./playing {
-  bridge_the_shallows, choose_crossing, color_at, fail_at_the_cliffs, goat_white, lob, open_game,
-  spot, text_of,
+  aims_to_the_cliffs, bridge_the_shallows, choose_crossing, color_at, fail_at_the_cliffs,
+  goat_white, lob, open_game, sea, spot, text_of,
 }
-import ./rules/grid { Point }
+import ./rules/aim { Aim }
+import ./rules/game { Game }
+import ./rules/grid { Point, center, place_at }
+import ./rules/levels { levels }
+import ./scene/camera { Camera }
+import ./scene/goat { stuck_patch }
+import ./scene/looks { Look }
+import ./scene/trail { lay_out_tags }
 
 with test_tabs
 
@@ -52,9 +59,7 @@ test "a road that stops at the cliffs earns nothing, and the steep steps turn re
   wait(12s)
   expect text_of(tab, "#report").contains("The red steps are too steep, as its limit is 2.")
   expect color_at(tab, cliff_top).r > color_at(tab, cliff_top).g + 30
-  tag = spot(tab, 16, 7, 7)
-  across_tag = List.filled_by(13, x => color_at(tab, tag + Point { x: F64(x - 6) }))
-  expect across_tag.any(ink => ink.g > 170) and across_tag.any(paper => paper.g == 16)
+  expect_four_clear_tags(tab, failed_at_the_cliffs(pause: 0))
   expect text_of(tab, ".goals .lit") == ""
   tab.click("Crossings")
   expect tab.is_visible("White Cliffs, 0 stars")
@@ -89,6 +94,38 @@ test "a road that's half built is still there after a look at another crossing" 
   expect text_of(tab, "#target, #reserve") == "Target: 2 high, slender|260 of 270"
 }
 
+// The game that the page should have, with this many ticks after each throw.
+fn failed_at_the_cliffs(pause: Int = 72) -> Game {
+  var game = Game(levels[2])
+  for (direction, strength) in aims_to_the_cliffs {
+    game.throw(Aim { direction, strength, size: :large })
+    for _ in 0..pause { _ = game.tick() }
+  }
+
+  game.call_goat()
+  while game.verdict() is none { _ = game.tick() }
+  game
+}
+
+fn expect_four_clear_tags(tab: BrowserTab, game: Game) {
+  box = tab.bounding_box(sea)
+  (camera, looks) = (Camera(box.width, box.height), game.seabed.cells.map(cell => Look(cell)))
+  trek = game.verdict() else panic("the goat has tried")
+  end = trek.path[trek.steps()]
+  tags = lay_out_tags(camera, trek.steep_steps, looks, [stuck_patch(camera, end, looks[end])])
+  expect tags.map(tag => tag.place).sorted()
+    == [place_at(15, 5), place_at(16, 6), place_at(16, 7), place_at(17, 8)]
+  for tag in tags {
+    middle = tag.patch.middle()
+    expect (middle - camera.project(center(tag.place), 7.0)).length() < 30.0
+    across_tag = List.filled_by(13, x => color_at(tab, middle + Point { x: F64(x - 6) }))
+
+    // A tag's ink and its paper are both at least this red.
+    expect across_tag.all(color => color.r >= 163)
+    expect across_tag.any(ink => ink.g > 170) and across_tag.any(paper => paper.g == 16)
+  }
+}
+
 test "on a phone, the label of the last throw doesn't hide a step that's too steep" {
   set_time_limit(180s)
   tab = open_game(width: 390, height: 800)
@@ -96,13 +133,7 @@ test "on a phone, the label of the last throw doesn't hide a step that's too ste
   for column in [7, 11, 14] { lob(tab, column, 8, :large) }
   tab.click("Send the goat")
   wait(13s)
-  for (column, row) in [(15, 5), (16, 6), (16, 7), (17, 8)] {
-    tag = spot(tab, column, row, 7)
-    across_tag = List.filled_by(13, x => color_at(tab, tag + Point { x: F64(x - 6) }))
-
-    // A tag's ink and its paper are both at least this red.
-    expect across_tag.all(color => color.r >= 163) and across_tag.any(paper => paper.g == 16)
-  }
+  expect_four_clear_tags(tab, failed_at_the_cliffs(pause: 0))
 }
 
 test "a double click on a crossing opens it, and throws nothing" {
@@ -112,7 +143,7 @@ test "a double click on a crossing opens it, and throws nothing" {
   expect text_of(tab, "#level, #reserve") == "The Trench|420 of 420"
 }
 
-test "on a phone, the goat that failed can be seen" {
+test "on a phone, the goat that failed can be seen, and every tag can be read" {
   set_time_limit(180s)
   tab = open_game(width: 390, height: 800)
   fail_at_the_cliffs(tab)
@@ -122,5 +153,10 @@ test "on a phone, the goat that failed can be seen" {
     foot = spot(tab, 16, 8, 3)
     around = List.filled_by(144, at => foot + Point { x: F64(at % 12 - 5), y: F64(-at / 12) } * 2.0)
     expect around.count(at => color_at(tab, at) == goat_white) >= 25
+    expect_four_clear_tags(tab, failed_at_the_cliffs())
+
+    // The heading is clear of the map, wherever a goat may stop.
+    (box, heading) = (tab.bounding_box(sea), tab.bounding_box(css("header")))
+    expect heading.height <= Camera(box.width, box.height).horizon()
   }
 }

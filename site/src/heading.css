@@ -25,6 +25,7 @@ hgroup p { margin: 0; color: #fff6ea; font: 600 1.7rem/1.2 var(--font-heading) }
   grid-area: goals;
   display: flex;
   justify-content: center;
+  justify-self: center;
   gap: 0.4rem;
   margin: 0;
   padding: 0;
@@ -71,4 +72,10 @@ hgroup p { margin: 0; color: #fff6ea; font: 600 1.7rem/1.2 var(--font-heading) }
   .goals li { gap: 0.2rem; padding: 0.2rem 0.35rem; font-size: 0.66rem }
   .tools { gap: 0.15rem }
   .tools button { width: 2rem; height: 2rem }
+}
+
+/* A low window has little sky, so the goals go between the name and the tools, and off the goat. */
+@media (min-width: 640px) and (max-width: 760px) and (max-height: 500px) {
+  header { grid-template: "name goals tools" / auto 1fr auto; padding-block: 0.15rem }
+  .goals li { padding-block: 0.05rem }
 }

@@ -1,7 +1,8 @@
 import random
 import test_tabs { TestColor, wait }
 import ./playing {
-  bridge_the_shallows, choose_crossing, click_at, color_at, goat_white, lob, open_game, spot, text_of,
+  bridge_the_shallows, choose_crossing, click_at, color_at, goat_white, lob, open_game, spot,
+  text_of,
 }
 import ./rules/grid { Point }
 

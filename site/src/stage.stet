@@ -1,8 +1,10 @@
 // The canvas, the loop that keeps it moving, and aiming with the pointer.
 import browser
+import page
 import ./scene/brush { Brush, xy }
 import ./scene/camera { Camera }
 import ./scene/looks { eased }
+import ./scene/patch { Patch }
 import ./scene/picture { Picture }
 import ./scene/volcano
 import ./session
@@ -43,8 +45,16 @@ fn animate(canvas: HTMLCanvasElement) {
     camera = Camera(width, height, relief: shown_relief)
     @is_tall = camera.is_tall
     brush = Brush { pen, camera, seconds: scenery_seconds(now) }
-    picture.draw(brush, session.game, session.aim, session.tick_share)
+    picture.draw(brush, session.game, session.aim, session.tick_share, heading_patches())
   }
+}
+
+// The heading lies over the canvas, and both begin at the window's corner.
+fn heading_patches() -> List<Patch> {
+  ["hgroup", ".goals", ".tools"].filter_map(selector => page.rect(selector)).map(rect => {
+    size = xy(rect.width, rect.height)
+    Patch.around(xy(rect.x, rect.y) + size / 2.0, size)
+  })
 }
 
 // For someone who prefers less motion, the scenery stands still and only the game moves.

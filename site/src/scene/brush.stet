@@ -4,6 +4,7 @@ import math { tau }
 import ../rules/grid { Point }
 import ./camera { Camera }
 import ./color { Color }
+import ./patch { Patch }
 
 // A cell's corners, measured from its center.
 pub const corners = List.filled_by(6, at => Point.at_angle((F64(at) + 0.5) * tau / 6.0) * 0.5774)
@@ -53,15 +54,20 @@ pub fn Brush.prism(self, rim: [Point], fall: F64, walls: Color, top: Color) {
   @fill(rim, top.css())
 }
 
+fn tag_font(size: F64) -> Text { "600 {size}px system-ui, sans-serif" }
+
+pub fn Brush.measure_tag(self, text: Str, size: F64) -> Point {
+  @pen.font = tag_font(size)
+  xy(@pen.measure_text(text).width + size, size * 1.6)
+}
+
 // A few words on a rounded tag.
-pub fn Brush.tag(self, middle: Point, text: Str, color: Str, size: F64 = 13.0) {
-  @pen.font = "600 {size}px system-ui, sans-serif"
+pub fn Brush.tag(self, patch: Patch, text: Str, color: Str, size: F64) {
+  @pen.font = tag_font(size)
   @pen.text_align = :center
   @pen.text_baseline = :middle
-  reach = xy(@pen.measure_text(text).width / 2.0 - size * 0.3, 0.0)
-  margin = reach.x + size
-  at = xy(max(margin, min(middle.x, @camera.size.x - margin)), middle.y)
-  @line([at - reach, at + reach], color, size * 1.6)
+  (at, reach) = (patch.middle(), xy(F64(patch.width - patch.height) / 2.0, 0.0))
+  @line([at - reach, at + reach], color, F64(patch.height))
   @pen.fill_style = "#fff8ec"
   @pen.fill_text(text, at.x, at.y + 1.0)
 }

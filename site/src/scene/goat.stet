@@ -23,17 +23,16 @@ pub fn current_hop(game: Game, tick_share: F64) -> Hop {
   }
 }
 
+// Where the goat stopped, if it has failed.
+pub fn stuck_at(game: Game) -> Place? {
+  if game.stage is :judged(trek) and not trek.has_crossed { trek.path.last() } else { none }
+}
+
 fn hop_along(path: [Place], hops: F64) -> Hop {
   last = path.size - 1
   done = hops.floor().to_int_clamped(0, last)
   if done == last { return Hop { from: path[last], to: path[last] } }
   Hop { from: path[done], to: path[done + 1], share: hops - F64(done) }
-}
-
-// What a goat that's standing still takes up.
-pub fn patch_at(camera: Camera, place: Place, look: Look) -> Patch {
-  foot = camera.project(center(place), look.height)
-  Patch.around(foot + xy(0.06, -0.42) * camera.scale, xy(1.0, 1.04) * camera.scale)
 }
 
 pub fn draw(brush: Brush, game: Game, hop: Hop, looks: [Look]) {
@@ -48,7 +47,27 @@ pub fn draw(brush: Brush, game: Game, hop: Hop, looks: [Look]) {
     brush.pen.translate(0.0, 0.05 - leap * 0.35)
     brush.pen.scale(if end.x < start.x - 1.0 { -1.1 } else { 1.1 }, 1.1)
     draw_body(brush, leap)
-    draw_head(brush, is_refusing: game.verdict() is some(trek) and not trek.has_crossed)
+    draw_head(brush)
+  })
+}
+
+// In a small window a goat that's stuck is drawn larger than life, so that it can be found.
+fn stuck_scale(camera: Camera) -> F64 { max(camera.scale, 26.0) }
+
+pub fn stuck_patch(camera: Camera, place: Place, look: Look) -> Patch {
+  (foot, scale) = (camera.project(center(place), look.height), stuck_scale(camera))
+  Patch.around(foot + xy(0.06, -0.42) * scale, xy(1.0, 1.04) * scale)
+}
+
+// The shade behind it sets it off from a pale cliff.
+pub fn draw_stuck(brush: Brush, place: Place, look: Look) {
+  (camera, scale) = (brush.camera, stuck_scale(brush.camera))
+  brush.disc(stuck_patch(camera, place, look).middle(), 0.6 * scale, "#0c1a2e90")
+  brush.figure(camera.project(center(place), look.height), () => {
+    brush.pen.translate(0.0, 0.05)
+    brush.pen.scale(1.1 * scale / camera.scale, 1.1 * scale / camera.scale)
+    draw_body(brush, 0.0)
+    draw_head(brush, is_refusing: true)
   })
 }
 

@@ -9,7 +9,10 @@ fn pixels(length: F64) -> Int { length.round().to_int() else panic("a canvas is 
 pub fn Patch.around(middle: Point, size: Point) -> Patch {
   corner = middle - size / 2.0
   Patch {
-    left: pixels(corner.x), top: pixels(corner.y), width: pixels(size.x), height: pixels(size.y),
+    left: pixels(corner.x),
+    top: pixels(corner.y),
+    width: pixels(size.x),
+    height: pixels(size.y),
   }
 }
 
@@ -21,9 +24,55 @@ pub fn Patch.middle(self) -> Point {
 }
 
 pub fn Patch.overlaps(self, other: Patch) -> Bool {
-  @left < other.right() and other.left < @right() and @top < other.bottom() and other.top < @bottom()
+  @left < other.right()
+    and other.left < @right()
+    and @top < other.bottom()
+    and other.top < @bottom()
 }
 
 pub fn Patch.holds(self, other: Patch) -> Bool {
-  @left <= other.left and other.right() <= @right() and @top <= other.top and other.bottom() <= @bottom()
+  @left <= other.left
+    and other.right() <= @right()
+    and @top <= other.top
+    and other.bottom() <= @bottom()
+}
+
+spec fn Patch.has_pixel(self, x: Int, y: Int) -> Bool {
+  @left <= x < @left + @width and @top <= y < @top + @height
+}
+
+// Slides a patch the shortest way to where it's on the canvas, and covers nothing that's taken.
+pub fn Patch.moved_clear(self, canvas: Patch, taken: [Patch]) -> Patch? {
+  claim if result is some(moved) {
+    moved.width == @width and moved.height == @height and every x: Int {
+      every y: Int {
+        if moved.has_pixel(x, y) {
+          canvas.has_pixel(x, y) and every other in taken { not other.has_pixel(x, y) }
+        }
+      }
+    }
+  }
+
+  // On each axis, the best place is where it began, or else up against something.
+  var best: Patch? = none, shortest = Int.max_value()
+  tops = [@top, canvas.top, canvas.bottom() - @height]
+    + taken.flat_map(other => [other.top - @height, other.bottom()])
+  for top in tops.sorted_by(top => (top - @top).abs()) {
+    if (top - @top).pow(2) >= shortest { break }
+    beside = taken.filter(other => other.top < top + @height and top < other.bottom())
+    lefts = [@left, canvas.left, canvas.right() - @width]
+      + beside.flat_map(other => [other.left - @width, other.right()])
+    for left in lefts {
+      moved = Patch { ..self, left, top }
+      distance = (left - @left).pow(2) + (top - @top).pow(2)
+      if distance < shortest
+          and canvas.holds(moved)
+          and not beside.any(other => other.overlaps(moved)) {
+        best = moved
+        shortest = distance
+      }
+    }
+  }
+
+  best
 }

@@ -11,6 +11,7 @@ import ./goat
 import ./heights
 import ./land
 import ./looks { Look, glide }
+import ./patch { Patch }
 import ./sea
 import ./sky
 import ./spray { Spray }
@@ -36,19 +37,19 @@ pub fn Picture.advance(edit self, game: Game, landed: [Blob], seconds: F64) {
   glide(edit @looks, game.seabed.cells, seconds)
 }
 
-// `tick_share` is how much of the time to the next tick has passed.
-pub fn Picture.draw(self, brush: Brush, game: Game, aim: Aim, tick_share: F64) {
-  claim if game.stage is :judged(trek) {
-    trail.draw_steep_steps(steps: trek.steep_steps) called
-  } else {
-    trail.draw_steep_steps never called
+// `tick_share` is how much of the time to the next tick has passed, and `heading` is where the page
+// covers the canvas.
+pub fn Picture.draw(self, brush: Brush, game: Game, aim: Aim, tick_share: F64, heading: [Patch]) {
+  claim trail.draw_tags called
+  claim before trail.draw_tags(tags: tags) {
+    if game.stage is :judged(trek) { trail.are_tags_for(tags, trek.steep_steps) } else { tags.is_empty() }
   }
 
   // The ruler measures the map as it is now.
   claim before heights.draw(cells: cells) { cells == game.seabed.cells }
 
-  // Nothing is painted over the steep steps.
-  claim after trail.draw_steep_steps returned _ {
+  // Nothing is painted over the tags.
+  claim after trail.draw_tags returned _ {
     Brush.fill never called
       and Brush.line never called
       and Brush.oval never called
@@ -58,20 +59,28 @@ pub fn Picture.draw(self, brush: Brush, game: Game, aim: Aim, tick_share: F64) {
       and heights.draw never called
   }
 
+  var taken: List<Patch> = heading
+  stuck_at = goat.stuck_at(game)
+  if stuck_at is some(place) { taken.push(goat.stuck_patch(brush.camera, place, @looks[place])) }
+  tags = trail.lay_out_tags(brush.camera, game.verdict()?.steep_steps else [], @looks, taken)
+  taken += tags.map(tag => tag.patch)
+
   order = brush.camera.back_to_front()
   sky.draw(brush)
   @draw_sea(brush, game, order)
   @draw_land(brush, game, order, tick_share)
   @draw_firelight(brush)
   @spray.draw(brush)
+  trail.draw_red_cells(brush, tags, @looks)
+  if stuck_at is some(place) { goat.draw_stuck(brush, place, @looks[place]) }
   if brush.camera.relief < 0.6 { heights.draw(brush, game.seabed.cells, @looks) }
-  if game.verdict() is not none { @draw_goat_in_front(brush, game) }
-  if game.can_throw() { throws.draw_aim(brush, aim, game.seabed.cells, @looks) }
+  if game.is_won() { @draw_goat_in_front(brush, game) }
+  if game.can_throw() { throws.draw_aim(brush, aim, game.seabed.cells, @looks, taken) }
   for blob in game.blobs {
     throws.draw_blob(brush, blob, @looks[blob.landing].height, tick_share)
   }
 
-  if game.verdict() is some(trek) { trail.draw_steep_steps(brush, trek.steep_steps, @looks) }
+  trail.draw_tags(brush, tags)
 }
 
 fn Picture.draw_sea(self, brush: Brush, game: Game, order: [Place]) {
@@ -100,11 +109,11 @@ fn Picture.draw_land(self, brush: Brush, game: Game, order: [Place], tick_share:
     if walked.has(place) { trail.draw_footprint(brush, place, look) }
     if place == volcano_front { volcano.draw(brush, game, tick_share) }
     if place == game.level.goal { goat.draw_flag(brush, place, look) }
-    if place == goat_front { goat.draw(brush, game, hop, @looks) }
+    if place == goat_front and goat.stuck_at(game) is none { goat.draw(brush, game, hop, @looks) }
   }
 }
 
-// The goat often stops behind a cliff, so it shows faintly through whatever hides it.
+// A goat that's across shows faintly through whatever hides it.
 fn Picture.draw_goat_in_front(self, brush: Brush, game: Game) {
   brush.pen.global_alpha = 0.45
   goat.draw(brush, game, goat.current_hop(game, 0.0), @looks)

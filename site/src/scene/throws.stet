@@ -8,7 +8,10 @@ import ./brush { Brush, xy }
 import ./camera { waterline }
 import ./color { hex }
 import ./looks { Look }
+import ./patch { Patch }
 import ./volcano
+
+const label_size = 13.0
 
 // Roughly how far most of a blob spreads in the sea, in cells.
 table usual_spread(size: BlobSize) -> F64 {
@@ -28,7 +31,8 @@ fn along_arc(brush: Brush, end: Point, share: F64) -> Point {
   start + (end - start) * share - xy(0.0, 4.0 * peak * share * (1.0 - share))
 }
 
-pub fn draw_aim(brush: Brush, aim: Aim, cells: [Cell], looks: [Look]) {
+// The aim's label keeps clear of what's taken, and is left out if there's no room for it.
+pub fn draw_aim(brush: Brush, aim: Aim, cells: [Cell], looks: [Look], taken: [Patch]) {
   landing = aim.landing()
   height = looks[landing].height
   end = surface(brush, landing, height)
@@ -46,11 +50,11 @@ pub fn draw_aim(brush: Brush, aim: Aim, cells: [Cell], looks: [Look]) {
 
   // On a tall canvas the road runs downward, so the label goes above, clear of what lies ahead.
   gap = brush.camera.scale * 0.9 + 12.0
-  brush.tag(
-    end + xy(0.0, if brush.camera.is_tall { -gap } else { gap }),
-    words.describe(cells[landing]),
-    "#0c1a2ed0",
-  )
+  text = words.describe(cells[landing])
+  middle = end + xy(0.0, if brush.camera.is_tall { -gap } else { gap })
+  wanted = Patch.around(middle, brush.measure_tag(text, label_size))
+  patch = wanted.moved_clear(brush.camera.canvas(), taken) else return
+  brush.tag(patch, text, "#0c1a2ed0", label_size)
 }
 
 pub fn draw_blob(brush: Brush, blob: Blob, height: F64, tick_share: F64) {

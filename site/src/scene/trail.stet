@@ -1,12 +1,14 @@
 // What the goat's try has shown: the way that it went, and the steps that were too steep.
 import ../rules/game { Game, ticks_per_hop }
 import ../rules/goat { SteepStep }
-import ../rules/grid { Place, center }
+import ../rules/grid { Place, Point, center }
 import ./brush { Brush, xy }
 import ./camera { Camera }
 import ./color { hex }
 import ./looks { Look }
 import ./patch { Patch }
+
+const tag_color = "#a3102f"
 
 pub fn walked(game: Game) -> List<Place> {
   match game.stage {
@@ -51,42 +53,63 @@ pub spec fn are_tags_for(tags: [Tag], steps: [SteepStep]) -> Bool {
   }
 }
 
-pub fn lay_out_tags(camera: Camera, steps: [SteepStep], looks: [Look]) -> List<Tag> {
+// Each tag is as near to its cell as it can be without covering what's taken, another tag or the
+// middle of another red cell. On a canvas that's too small for that, it stays on its cell.
+pub fn lay_out_tags(
+  camera: Camera,
+  steps: [SteepStep],
+  looks: [Look],
+  taken: [Patch],
+) -> List<Tag> {
   claim are_tags_for(result, steps)
 
+  rises = least_rises(steps)
   var tags = List<Tag>()
-  for place, rise in least_rises(steps) {
+  for place, rise in rises {
     size = xy(0.8 + 0.75 * F64(tag_text(rise).char_count()), 1.5) * letter_size(camera)
-    patch = Patch.around(camera.project(center(place), looks[place].height), size)
+    wanted = Patch.around(top_of(camera, place, looks), size)
+    other_cells = rises.keys()
+      .filter(other => other != place)
+      .map(other => Patch.around(top_of(camera, other, looks), xy(6.0, 6.0)))
+    patch = wanted.moved_clear(camera.canvas(), taken + other_cells + tags.map(tag => tag.patch))
+      else wanted
     tags.push(Tag { place, rise, patch })
   }
 
   tags
 }
 
-fn letter_size(camera: Camera) -> F64 { (camera.scale * 0.32).clamp(9.0, 14.0) }
+fn top_of(camera: Camera, place: Place, looks: [Look]) -> Point {
+  camera.project(center(place), looks[place].height)
+}
 
-pub fn draw_steep_steps(brush: Brush, steps: [SteepStep], looks: [Look]) {
-  claim before draw_red_cell(_, place, rise, _) { is_least_rise(steps, place, rise) }
-  claim every step in steps { draw_red_cell(place: step.to) called }
+fn letter_size(camera: Camera) -> F64 { (camera.scale * 0.32).clamp(10.0, 14.0) }
 
-  for tag in lay_out_tags(brush.camera, steps, looks) {
-    draw_red_cell(brush, tag.place, tag.rise, looks[tag.place])
+// A line leads from each cell to its tag, which hides it unless the tag has had to move.
+pub fn draw_red_cells(brush: Brush, tags: [Tag], looks: [Look]) {
+  pulse = 0.45 + 0.15 * (brush.seconds * 4.0).sin()
+  for tag in tags {
+    outline = brush.hexagon(top_of(brush.camera, tag.place, looks), size: 0.92)
+    brush.fill(outline, hex(0xff2d55).css(opacity: pulse))
+    brush.line(outline, "#ff2d55", 2.0, is_closed: true)
+  }
+
+  for tag in tags {
+    top = top_of(brush.camera, tag.place, looks)
+    brush.line([top, tag.patch.middle()], tag_color, 1.5)
+    brush.disc(top, 2.5, tag_color)
   }
 }
 
-fn draw_red_cell(brush: Brush, place: Place, rise: Int, look: Look) {
-  claim Brush.tag called
-  claim before Brush.tag(middle: middle, text: text) {
-    text == tag_text(rise) and identical(middle, brush.camera.project(center(place), look.height))
+pub fn draw_tags(brush: Brush, tags: [Tag]) {
+  claim every tag in tags { Brush.tag(patch: tag.patch, text: tag_text(tag.rise)) called }
+  claim before Brush.tag(patch: patch, text: text) {
+    any tag in tags { tag.patch == patch and text == tag_text(tag.rise) }
   }
 
-  top = brush.camera.project(center(place), look.height)
-  outline = brush.hexagon(top, size: 0.92)
-  pulse = 0.45 + 0.15 * (brush.seconds * 4.0).sin()
-  brush.fill(outline, hex(0xff2d55).css(opacity: pulse))
-  brush.line(outline, "#ff2d55", 2.0, is_closed: true)
-  brush.tag(top, tag_text(rise), "#a3102f", size: letter_size(brush.camera))
+  for tag in tags {
+    brush.tag(tag.patch, tag_text(tag.rise), tag_color, letter_size(brush.camera))
+  }
 }
 
 fn tag_text(rise: Int) -> Text {

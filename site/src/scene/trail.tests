@@ -41,8 +41,8 @@ test "wherever the goat fails, each tag is on the canvas, clear of the goat and 
   // These are the canvases of windows that are 390 by 800, 375 by 553, 640 by 360 and 1280 by 800.
   for (width, height) in [(390.0, 587.0), (375.0, 340.0), (640.0, 195.0), (1280.0, 685.0)] {
     camera = Camera(width, height)
-    var taken: List<Patch> = [figure.patch_at(camera, end, looks[end])]
-    for tag in lay_out_tags(camera, trek.steep_steps, looks) {
+    var taken: List<Patch> = [figure.stuck_patch(camera, end, looks[end])]
+    for tag in lay_out_tags(camera, trek.steep_steps, looks, taken) {
       expect camera.canvas().holds(tag.patch)
       expect not taken.any(other => other.overlaps(tag.patch))
       taken.push(tag.patch)

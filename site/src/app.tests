@@ -1,7 +1,9 @@
-import test_tabs { BrowserTab, css, wait }
+import test_tabs { BrowserTab, TestColor, css, wait }
 import ./rules/aim { BlobSize }
-import ./rules/grid { Point }
-import ./playing { click_at, color_at, lob, open_game, point_at, sea, spot, text_of }
+import ./rules/grid { Point, center, place_at }
+import ./playing {
+  click_at, color_at, fail_at_the_cliffs, lob, open_game, point_at, sea, spot, text_of,
+}
 import ./scene/camera { Camera }
 
 with test_tabs
@@ -143,6 +145,30 @@ test "a beach on either side of the goat has its height written on it only when 
   tab.press("h")
   wait(500ms)
   expect has_ink(tab, beach)
+}
+
+// A line of pixels through each of three heights, which are two rows in front of the aim (8, 51).
+fn heights_by_the_cliffs(tab: BrowserTab) -> List<TestColor> {
+  box = tab.bounding_box(sea)
+  camera = Camera(box.width, box.height, relief: 0.15)
+  List.filled_by(27, at => {
+    label = camera.project(center(place_at(13 + at / 9, 10)), 2.0)
+    color_at(tab, label + Point { x: F64(at % 9 - 4), y: -4.0 })
+  })
+}
+
+test "the aim's label leaves the heights beside the throw as they are" {
+  set_time_limit(180s)
+  tab = open_game(width: 1280, height: 800)
+  tab.set_reduced_motion(true)
+  tab.press("h")
+  fail_at_the_cliffs(tab)
+  tab.press("1")
+  wait(500ms)
+  beside_the_aim = heights_by_the_cliffs(tab)
+  tab.type("Strength", "0")
+  wait(500ms)
+  expect beside_the_aim == heights_by_the_cliffs(tab)
 }
 
 test "the page fits the window, and its heading's parts keep apart" {

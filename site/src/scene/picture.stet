@@ -48,6 +48,10 @@ pub fn Picture.draw(self, brush: Brush, game: Game, aim: Aim, tick_share: F64, h
   // The ruler measures the map as it is now.
   claim before heights.draw(cells: cells) { cells == game.seabed.cells }
 
+  // No part of the aim is painted over a height, and nor is any label but a red tag.
+  claim after heights.draw returned _ { throws.draw_aim never called }
+  claim never uses Brush.tag except [throws.draw_aim, trail.draw_tags]
+
   // Nothing is painted over the tags.
   claim after trail.draw_tags returned _ {
     Brush.fill never called

@@ -171,6 +171,21 @@ test "the aim's label leaves the heights beside the throw as they are" {
   expect beside_the_aim == heights_by_the_cliffs(tab)
 }
 
+test "with the ruler on, the aim's label is written past the last row of heights" {
+  set_time_limit(120s)
+  tab = open_game(width: 1280, height: 800)
+  tab.press("h")
+  box = tab.bounding_box(sea)
+  camera = Camera(box.width, box.height, relief: 0.15)
+  for (row, last_row, past) in [(2, 0, -22.0), (12, 14, 21.0)] {
+    point_at(tab, camera.project(center(place_at(10, row)), -6.0))
+    wait(1s)
+    label = camera.project(center(place_at(10, last_row)), -9.0) + Point { y: past }
+    across = List.filled_by(21, x => color_at(tab, label + Point { x: F64(x - 10) }))
+    expect across.any(ink => ink.g > 230) and across.any(paper => paper.g < 70)
+  }
+}
+
 test "the page fits the window, and its heading's parts keep apart" {
   set_time_limit(120s)
   (width, height) = each((360, 640), (800, 1100), (844, 390), (1200, 700))

@@ -2,8 +2,24 @@
 import browser
 import ../rules/cell { Cell }
 import ../rules/grid { Place, cell_count, center }
-import ./brush { Brush }
+import ./brush { Brush, xy }
+import ./camera { Camera }
 import ./looks { Look }
+import ./patch { Patch }
+
+fn letter_size(camera: Camera) -> F64 { max(10.0, camera.scale * 0.27).round() }
+
+// The part of the canvas that all the heights are written in.
+pub fn whole_patch(camera: Camera, looks: [Look]) -> Patch {
+  var low = camera.middle, high = camera.middle
+  for place in 0..cell_count {
+    at = camera.project(center(place), looks[place].height)
+    low = xy(min(low.x, at.x), min(low.y, at.y))
+    high = xy(max(high.x, at.x), max(high.y, at.y))
+  }
+
+  Patch.around((low + high) / 2.0, high - low + xy(2.2, 1.4) * letter_size(camera))
+}
 
 // The volcano's own cells are left out, since neither lava nor the goat can get onto them.
 pub fn draw(brush: Brush, cells: [Cell], looks: [Look]) {
@@ -15,7 +31,7 @@ pub fn draw(brush: Brush, cells: [Cell], looks: [Look]) {
   }
 
   pen = brush.pen
-  pen.font = "600 {max(10.0, brush.camera.scale * 0.27).round()}px system-ui, sans-serif"
+  pen.font = "600 {letter_size(brush.camera)}px system-ui, sans-serif"
   pen.text_align = :center
   pen.text_baseline = :middle
   pen.stroke_style = "#0c1a2e"

@@ -68,6 +68,8 @@ pub fn Picture.draw(self, brush: Brush, game: Game, aim: Aim, tick_share: F64, h
   if stuck_at is some(place) { taken.push(goat.stuck_patch(brush.camera, place, @looks[place])) }
   tags = trail.lay_out_tags(brush.camera, game.verdict()?.steep_steps else [], @looks, taken)
   taken += tags.map(tag => tag.patch)
+  shows_heights = brush.camera.relief < 0.6
+  if shows_heights { taken.push(heights.whole_patch(brush.camera, @looks)) }
 
   order = brush.camera.back_to_front()
   sky.draw(brush)
@@ -77,9 +79,9 @@ pub fn Picture.draw(self, brush: Brush, game: Game, aim: Aim, tick_share: F64, h
   @spray.draw(brush)
   trail.draw_red_cells(brush, tags, @looks)
   if stuck_at is some(place) { goat.draw_stuck(brush, place, @looks[place]) }
-  if brush.camera.relief < 0.6 { heights.draw(brush, game.seabed.cells, @looks) }
   if game.is_won() { @draw_goat_in_front(brush, game) }
   if game.can_throw() { throws.draw_aim(brush, aim, game.seabed.cells, @looks, taken) }
+  if shows_heights { heights.draw(brush, game.seabed.cells, @looks) }
   for blob in game.blobs {
     throws.draw_blob(brush, blob, @looks[blob.landing].height, tick_share)
   }

@@ -1,5 +1,6 @@
+import random
 import test_tabs { BrowserTab, css, wait }
-import ./playing { lob_by_aim, open_game, text_of }
+import ./playing { choose_crossing, lob_by_aim, open_game, text_of }
 
 with test_tabs
 
@@ -35,4 +36,37 @@ test "par is met by five Spits, and missed by six" {
   expect marks(tab)[0] == "Met so far"
   tab.press("l")
   expect marks(tab)[0] == "Missed"
+}
+
+fn number_before(text: Str, separator: u8) -> Int {
+  text.cut(separator).0.to_int() else panic("a goal begins with its figure")
+}
+
+test "at any point of any play, each mark agrees with its figure, and has a shape of its own" {
+  set_time_limit(240s)
+  (crossing, broad_goal) = each(("The Shallows", 6), ("White Cliffs", 12))
+  var rng = random.new(1), shapes = Map<Text, Int>()
+  tab = open_game(width: 400, height: 600)
+  choose_crossing(tab, crossing)
+  tab.type("Strength", "35")
+  tab.focus("Lob")
+  for _ in 0..16 {
+    tab.press(["1", "1", "3"][rng.below(3)])
+    tab.press(["l", "l", "l", "z"][rng.below(4)])
+    wait(1s * rng.below(5))
+    [_, throws, columns] = tab.texts(css(".goals li")) else panic("there are three goals")
+    par_mark = if number_before(throws, ' ') <= 5 { "Met so far" } else { "Missed" }
+    column_mark = if number_before(columns, '/') >= broad_goal {
+      "Met so far"
+    } else {
+      "Not met yet"
+    }
+
+    expect marks(tab) == [par_mark, column_mark]
+    for at, mark in marks(tab) {
+      shapes[mark] = tab.count(css(".goals li:nth-child({at + 2}) .mark svg > *"))
+    }
+  }
+
+  expect Set.of(shapes.values()).size == 3
 }

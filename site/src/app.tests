@@ -188,7 +188,8 @@ test "with the ruler on, the aim's label is written past the last row of heights
 
 test "the page fits the window, and its heading's parts keep apart" {
   set_time_limit(120s)
-  (width, height) = each((360, 640), (800, 1100), (844, 390), (1200, 700))
+  (width, height) =
+    each((360, 640), (375, 553), (640, 360), (800, 1100), (844, 390), (1081, 700), (1200, 700))
   tab = open_game(width: width, height: height)
   expect not tab.overflows_horizontally(css("html"))
   tools = tab.bounding_box(css(".tools"))

@@ -43,6 +43,9 @@ hgroup p { margin: 0; color: #fff6ea; font: 600 1.7rem/1.2 var(--font-heading) }
 }
 
 .goals span { display: flex }
+.goals li:has(.met) { background: #14573cc0 }
+.mark { border-radius: 50% }
+.mark.met { background: #a5f3c0; color: var(--night) }
 
 .tools { grid-area: tools; display: flex; gap: 0.3rem; justify-self: end }
 
@@ -72,6 +75,12 @@ hgroup p { margin: 0; color: #fff6ea; font: 600 1.7rem/1.2 var(--font-heading) }
   .goals li { gap: 0.2rem; padding: 0.2rem 0.35rem; font-size: 0.66rem }
   .tools { gap: 0.15rem }
   .tools button { width: 2rem; height: 2rem }
+}
+
+/* This keeps the goals and their marks on one line of a phone. */
+@media (max-width: 420px) {
+  .goals { margin-inline: -0.65rem; gap: 0.1rem }
+  .goals li { gap: 0.1rem; padding-inline: 0.25rem }
 }
 
 /* A low window has little sky, so the goals go between the name and the tools, and off the goat. */

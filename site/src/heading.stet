@@ -52,7 +52,22 @@ view Goals() {
           <Icon name={icons.star}/>
         </span>
         {words.goal(star, session.game)}
+        if star != :crossing and not session.game.is_won() { <Mark star={star}/> }
       </li>
     }
   </ul>
+}
+
+// How a goal stands until the goat is across. More throws can add columns, but can't mend par.
+view Mark(star: Star) {
+  is_met = stars.is_met(star, session.game)
+  (label, icon) = if is_met {
+    ("Met so far", icons.check)
+  } else if star == :par {
+    ("Missed", icons.x)
+  } else {
+    ("Not met yet", icons.ellipsis)
+  }
+
+  <span class="mark" class.met={is_met} role="img" aria-label={label}><Icon name={icon}/></span>
 }

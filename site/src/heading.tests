@@ -45,7 +45,7 @@ fn number_before(text: Str, separator: u8) -> Int {
 test "at any point of any play, each mark agrees with its figure, and has a shape of its own" {
   set_time_limit(240s)
   (crossing, broad_goal) = each(("The Shallows", 6), ("White Cliffs", 12))
-  var rng = random.new(1), shapes = Map<Text, Int>()
+  var rng = random.new(1), shapes = Map<Text, Text?>()
   tab = open_game(width: 400, height: 600)
   choose_crossing(tab, crossing)
   tab.type("Strength", "35")
@@ -64,7 +64,7 @@ test "at any point of any play, each mark agrees with its figure, and has a shap
 
     expect marks(tab) == [par_mark, column_mark]
     for at, mark in marks(tab) {
-      shapes[mark] = tab.count(css(".goals li:nth-child({at + 2}) .mark svg > *"))
+      shapes[mark] = tab.attribute(css(".goals li:nth-child({at + 2}) .mark path"), "d")
     }
   }
 

@@ -14,6 +14,15 @@ pub fn broad_columns(seabed: Seabed) -> Int {
   )
 }
 
+// Whether a star's goal is met so far. The star isn't earned until the goat is across.
+pub fn is_met(star: Star, game: Game) -> Bool {
+  match star {
+    :crossing => game.is_won()
+    :par => game.throws <= game.level.par
+    :masonry => broad_columns(game.seabed) >= game.level.broad_goal
+  }
+}
+
 pub fn earned(game: Game) -> List<Star> {
   claim result.is_empty() == not game.is_won()
   claim result.has(:crossing) == (game.stage is :judged(trek) and trek.has_crossed)
@@ -22,10 +31,7 @@ pub fn earned(game: Game) -> List<Star> {
     == (game.is_won() and broad_columns(game.seabed) >= game.level.broad_goal)
 
   if not game.is_won() { return [] }
-  var stars: List<Star> = [:crossing]
-  if game.throws <= game.level.par { stars.push(:par) }
-  if broad_columns(game.seabed) >= game.level.broad_goal { stars.push(:masonry) }
-  stars
+  Star.all.filter(star => is_met(star, game))
 }
 
 // Stars add up over several tries, and a worse try takes none away.

@@ -8,10 +8,13 @@ import ./patch { Patch }
 // The sea is drawn halfway up a unit, so that it's plain whether a cell is awash or dry.
 pub const waterline = 0.5
 
-// These are in cells.
+// No chart can show a deeper sea.
+pub const deepest_bed = -9.0
+
+// These are in cells, and leave room for the reef.
 const map_middle = Point { x: 11.25, y: 6.06 }
 const map_length = 24.4
-const map_breadth = 13.4
+const map_breadth = 14.1
 const unit_height = 0.15
 
 // Water looks shallower than it is, which also keeps each cell close to the surface above it.
@@ -28,10 +31,13 @@ pub fn Camera.new(width: F64, height: F64, relief: F64 = 1.0) -> Camera {
   is_tall = height > width
   (across, down) = if is_tall { (map_breadth, map_length) } else { (map_length, map_breadth) }
   room = height - min(least_sky, height * 0.25)
-  scale = min(width / across, room / (down * 0.6 + 0.5))
-  slant = ((room / scale - 0.5) / down).clamp(0.6, 0.74)
-  map_height = (down * slant + 0.5) * scale
-  middle = Point { x: width / 2.0, y: height - map_height / 2.0 - (room - map_height) * 0.35 }
+  scale = min(width / across, room / (down * 0.6 + 1.0))
+  slant = ((room / scale - 1.0) / down).clamp(0.6, 0.74)
+  map_height = (down * slant + 1.0) * scale
+  bottom = height - (room - map_height) * 0.35
+
+  // Most of the spare cell goes in front, where deep water is drawn lower.
+  middle = Point { x: width / 2.0, y: bottom - map_height / 2.0 - 0.25 * scale }
   Camera { size: Point { x: width, y: height }, middle, scale, slant, relief, is_tall }
 }
 
@@ -49,7 +55,7 @@ pub fn Camera.project(self, point: Point, height: F64) -> Point {
 
 pub fn Camera.canvas(self) -> Patch { Patch.around(@size / 2.0, @size) }
 
-pub fn Camera.horizon(self) -> F64 { @project(Point {}, waterline).y - @scale * 0.6 }
+pub fn Camera.horizon(self) -> F64 { @project(Point {}, waterline).y - @scale * 0.8 }
 
 pub fn Camera.back_to_front(self) -> List<Place> {
   var places = List<Place>()

@@ -12,6 +12,7 @@ import ./heights
 import ./land
 import ./looks { Look, glide }
 import ./patch { Patch }
+import ./reef
 import ./sea
 import ./sky
 import ./spray { Spray }
@@ -42,7 +43,17 @@ pub fn Picture.advance(edit self, game: Game, landed: [Blob], seconds: F64) {
 pub fn Picture.draw(self, brush: Brush, game: Game, aim: Aim, tick_share: F64, heading: [Patch]) {
   claim trail.draw_tags called
   claim before trail.draw_tags(tags: tags) {
-    if game.stage is :judged(trek) { trail.are_tags_for(tags, trek.steep_steps) } else { tags.is_empty() }
+    if game.stage is :judged(trek) {
+      trail.are_tags_for(tags, trek.steep_steps)
+    } else {
+      tags.is_empty()
+    }
+  }
+
+  // The reef is painted before any cell, and so hides none.
+  claim reef.draw called
+  claim before reef.draw {
+    sea.draw_bed never called and land.draw_ground never called and basalt.draw never called
   }
 
   // The ruler measures the map as it is now.
@@ -65,7 +76,10 @@ pub fn Picture.draw(self, brush: Brush, game: Game, aim: Aim, tick_share: F64, h
 
   var taken: List<Patch> = heading
   stuck_at = goat.stuck_at(game)
-  if stuck_at is some(place) { taken.push(goat.stuck_patch(brush.camera, place, @looks[place])) }
+  if stuck_at is some(place) {
+    taken.push(goat.stuck_patch(brush.camera, place, @looks[place]))
+  }
+
   tags = trail.lay_out_tags(brush.camera, game.verdict()?.steep_steps else [], @looks, taken)
   taken += tags.map(tag => tag.patch)
   shows_heights = brush.camera.relief < 0.6
@@ -78,9 +92,12 @@ pub fn Picture.draw(self, brush: Brush, game: Game, aim: Aim, tick_share: F64, h
   @draw_firelight(brush)
   @spray.draw(brush)
   trail.draw_red_cells(brush, tags, @looks)
-  if stuck_at is some(place) { goat.draw_stuck(brush, place, @looks[place]) }
   if game.is_won() { @draw_goat_in_front(brush, game) }
-  if game.can_throw() { throws.draw_aim(brush, aim, game.seabed.cells, @looks, taken) }
+  if game.can_throw() {
+    throws.draw_aim(brush, aim, game.seabed.cells, @looks, taken)
+  }
+
+  if stuck_at is some(place) { goat.draw_stuck(brush, place, @looks[place]) }
   if shows_heights { heights.draw(brush, game.seabed.cells, @looks) }
   for blob in game.blobs {
     throws.draw_blob(brush, blob, @looks[blob.landing].height, tick_share)
@@ -91,6 +108,7 @@ pub fn Picture.draw(self, brush: Brush, game: Game, aim: Aim, tick_share: F64, h
 
 fn Picture.draw_sea(self, brush: Brush, game: Game, order: [Place]) {
   sea.draw_depths(brush)
+  reef.draw(brush)
   for place in order {
     sea.draw_bed(brush, place, game.seabed.cells[place], @looks[place])
   }

@@ -1,9 +1,9 @@
 // The sea, and the seabed that shows through it.
 import browser
 import ../rules/cell { Cell }
-import ../rules/grid { Place, center, columns, row_spacing, rows }
+import ../rules/grid { Place, center }
 import ./brush { Brush, scatter, xy }
-import ./camera { waterline }
+import ./camera { deepest_bed, waterline }
 import ./color { Color, hex }
 import ./looks { Look }
 import ./sky
@@ -23,9 +23,11 @@ pub fn draw_bed(brush: Brush, place: Place, cell: Cell, look: Look) {
   sunk = min(look.height, waterline)
   water = water_color(-sunk) * (0.97 + 0.06 * scatter(place))
   bed = if cell.has_lava_or_rock() { water.mixed(sunken_rock, 0.5) } else { water }
-  color = deep.mixed(bed, clearness(place)).mixed(look.glow(), min(look.heat * 1.8, 0.9))
+  color = bed.mixed(look.glow(), min(look.heat * 1.8, 0.9))
   top = brush.camera.project(center(place), sunk)
-  brush.fill(brush.hexagon(top + xy(0.0, 0.33 * brush.camera.scale)), color.mixed(deep, 0.3).css())
+  floor = brush.camera.project(center(place), deepest_bed)
+  base = xy(top.x, min(top.y + 0.33 * brush.camera.scale, floor.y))
+  brush.fill(brush.hexagon(base), color.mixed(deep, 0.3).css())
   brush.fill(brush.hexagon(top, size: 0.985), color.css())
 }
 
@@ -35,16 +37,6 @@ fn water_color(depth: F64) -> Color {
   } else {
     middling.mixed(deep, (depth - 4.0) / 5.6)
   }
-}
-
-// The map fades into the open sea at its edges.
-fn clearness(place: Place) -> F64 {
-  point = center(place)
-  inset = min(
-    min(point.x, F64(columns) - 0.5 - point.x),
-    min(point.y, F64(rows - 1) * row_spacing - point.y),
-  )
-  0.25 + inset * 0.45
 }
 
 pub fn draw_surface(brush: Brush) {

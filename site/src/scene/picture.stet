@@ -50,6 +50,21 @@ pub fn Picture.draw(self, brush: Brush, game: Game, aim: Aim, tick_share: F64, h
     }
   }
 
+  // Each tag's cell is turned red.
+  claim before trail.draw_tags(tags: tags) { trail.draw_red_cells(tags: tags) called }
+
+  // A goat that failed is drawn where it stopped, in front of the map, the red cells and the aim.
+  claim if game.stage is :judged(trek) and not trek.has_crossed and trek.path.last() is some(end) {
+    goat.draw_stuck(place: end) called
+  }
+
+  claim after goat.draw_stuck returned _ {
+    Picture.draw_sea never called
+      and Picture.draw_land never called
+      and trail.draw_red_cells never called
+      and throws.draw_aim never called
+  }
+
   // The reef is painted before any cell, and so hides none.
   claim reef.draw called
   claim before reef.draw {

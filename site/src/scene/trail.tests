@@ -25,7 +25,7 @@ test tags_beside {
   0  => []
 }
 
-test "wherever the goat fails, each tag is on the canvas, clear of the goat and of the others" (
+test "wherever the goat fails, each tag is on the canvas, and clear of the goat, heading and others" (
   seed: u16,
 ) {
   set_time_limit(120s)
@@ -41,7 +41,8 @@ test "wherever the goat fails, each tag is on the canvas, clear of the goat and 
   // These are the canvases of windows that are 390 by 800, 375 by 553, 640 by 360 and 1280 by 800.
   for (width, height) in [(390.0, 587.0), (375.0, 340.0), (640.0, 195.0), (1280.0, 685.0)] {
     camera = Camera(width, height)
-    var taken: List<Patch> = [figure.stuck_patch(camera, end, looks[end])]
+    heading = Patch { ..camera.canvas(), height: 45 }
+    var taken: List<Patch> = [heading, figure.stuck_patch(camera, end, looks[end])]
     for tag in lay_out_tags(camera, trek.steep_steps, looks, taken) {
       expect camera.canvas().holds(tag.patch)
       expect not taken.any(other => other.overlaps(tag.patch))

@@ -1,11 +1,17 @@
 // Helpers for the tests that play the game in a browser.
+import json
 import test_tabs { BrowserTab, TestColor, css, open_blank_tab, wait }
 import ./rules/aim { Aim, BlobSize }
-import ./rules/grid { Point, center, place_at }
+import ./rules/grid { Place, Point, center, place_at }
+import ./rules/game { Game }
+import ./rules/level { Level }
+import ./rules/road { Road }
+import ./scene/looks { Look }
 import ./scene/camera { Camera }
 
 pub const sea = css("canvas")
 pub const goat_white = TestColor { r: 255, g: 250, b: 240, a: 255 }
+pub const gap_ink = TestColor { r: 26, g: 16, b: 51, a: 255 }
 
 // The directions and strengths of three Whoppers, which make a road to the foot of White Cliffs.
 pub const aims_to_the_cliffs = [(19, 16), (11, 36), (8, 51)]
@@ -73,4 +79,34 @@ pub fn fail_at_the_cliffs(tab: BrowserTab) {
 
   tab.click("Send the goat")
   wait(5s)
+}
+
+// A crossing after some throws, each of which has cooled.
+pub fn built(level: Level, throws: [(Int, Int, BlobSize)]) -> Road {
+  var road = Road(level)
+  for (direction, strength, size) in throws {
+    road.make(:throw(direction, strength, size))
+    while not road.game.is_still() { _ = road.tick() }
+  }
+
+  road
+}
+
+// Opening a saved road is much quicker than playing it.
+pub fn load(tab: BrowserTab, road: Road) {
+  name = road.game.level.name
+  tab.store(:local, "causeway", `{"level":"` + name + `"}`)
+  tab.store(:local, "causeway-road/{name}", json.encode(road.moves))
+  tab.reload()
+  wait(500ms)
+}
+
+// The cells that are painted in a color, at some way from the middle of their tops.
+pub fn cells_with(tab: BrowserTab, game: Game, color: TestColor, offset: Point) -> List<Place> {
+  box = tab.bounding_box(sea)
+  camera = Camera(box.width, box.height)
+  camera.back_to_front().filter(place => {
+    height = Look(game.seabed.cells[place]).height
+    color_at(tab, camera.project(center(place) + offset, height)) == color
+  })
 }

@@ -6,7 +6,7 @@ pub view Report(on.show_crossings) {
   live has_failed = session.game.verdict() is some(trek) and not trek.has_crossed
 
   <div class="report" class.won={session.game.is_won()} class.failed={@has_failed}>
-    <p id="report" role="status">{words.report(session.game)}</p>
+    <p id="report" role="status">{words.report(session.game, session.gap_cells.size)}</p>
     if @has_failed and session.game.reserve == 0 {
       <button class="primary" on.click={session.start_over()}>"Try again"</button>
     } else if session.game.is_won() and session.next_level is some(next) {

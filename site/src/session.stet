@@ -3,6 +3,7 @@ import extra/undo { History }
 import ./progress
 import ./rules/aim { Aim, BlobSize }
 import ./rules/game { Blob, ticks_per_hop }
+import ./rules/gap { revealed }
 import ./rules/level { Level }
 import ./rules/levels { levels }
 import ./rules/road { Move, Road, replay }
@@ -19,6 +20,7 @@ data Attempt { road: Road, history: History<Road> }
 
 var road = Road(levels.first_where(level => level.name == progress.last_level) else levels[0])
 pub live game = @road.game
+pub live gap_cells = revealed(@game)
 pub var aim = Aim { direction: 20, strength: 16 }
 
 // How much of the time to the next tick has passed, from 0 to 1.

@@ -34,7 +34,8 @@ test "a goat that's sent too early walks to the shore, and comes home at the nex
   tab.type("Direction", "-40")
   tab.click("Send the goat")
   wait(2s)
-  expect text_of(tab, "#report") == "The goat ran out of dry road. Lob more lava to mend the road."
+  expect text_of(tab, "#report")
+    == "The goat ran out of dry road. The gap is 12 cells. Lob more lava to mend the road."
   expect color_at(tab, shore + flank) == goat_white and color_at(tab, home) == footprint_gold
   lob(tab, 12, 2, :small)
   wait(2s)
@@ -47,7 +48,7 @@ test "the goat goes by itself when the lava runs out" {
   for column in [8, 10, 12, 14] { lob(tab, column, 1, :large) }
   wait(12s)
   expect text_of(tab, "#report, #reserve")
-    == "The goat ran out of dry road. The lava has run out.|0 of 270"
+    == "The goat ran out of dry road. The gap is 12 cells. The lava has run out.|0 of 270"
   tab.click("Try again")
   expect text_of(tab, "#reserve") == "270 of 270" and not tab.is_disabled("Lob")
 }

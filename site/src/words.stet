@@ -28,7 +28,7 @@ pub fn goal(star: Star, game: Game) -> Text {
   }
 }
 
-pub fn report(game: Game) -> Text {
+pub fn report(game: Game, gap_size: Int) -> Text {
   match game.stage {
     :building if game.throws < 2 => game.level.hint
     :building => "The goat sets out when the lava runs out. If the road looks ready, send it now."
@@ -36,14 +36,15 @@ pub fn report(game: Game) -> Text {
     :walking(_, _) => "The goat is trying the crossing…"
     :judged(trek) if trek.has_crossed =>
       "The goat crossed in {trek.steps().with_noun("step", "steps")}!"
-    :judged(trek) if game.reserve > 0 => "{obstacle(trek)} Lob more lava to mend the road."
-    :judged(trek) => "{obstacle(trek)} The lava has run out."
+    :judged(trek) if game.reserve > 0 => "{obstacle(trek, gap_size)} Lob more lava to mend the road."
+    :judged(trek) => "{obstacle(trek, gap_size)} The lava has run out."
   }
 }
 
-fn obstacle(trek: Trek) -> Text {
-  if trek.steep_steps.is_empty() { return "The goat ran out of dry road." }
-  "The goat found no way on. The red steps are too steep, as its limit is {step_limit}."
+fn obstacle(trek: Trek, gap_size: Int) -> Text {
+  gap = if gap_size > 0 { " The gap is {gap_size.with_noun("cell", "cells")}." } else { "" }
+  if trek.steep_steps.is_empty() { return "The goat ran out of dry road.{gap}" }
+  "The goat found no way on. The red steps are too steep, as its limit is {step_limit}.{gap}"
 }
 
 expect [direction(-5), direction(0), direction(20)] == ["5° left", "ahead", "20° right"]

@@ -11,6 +11,7 @@ import ./goat
 import ./heights
 import ./land
 import ./looks { Look, glide }
+import ./marks
 import ./patch { Patch }
 import ./reef
 import ./sea
@@ -40,7 +41,7 @@ pub fn Picture.advance(edit self, game: Game, landed: [Blob], seconds: F64) {
 
 // `tick_share` is how much of the time to the next tick has passed, and `heading` is where the page
 // covers the canvas.
-pub fn Picture.draw(self, brush: Brush, game: Game, aim: Aim, tick_share: F64, heading: [Patch]) {
+pub fn Picture.draw(self, brush: Brush, game: Game, gap: [Place], aim: Aim, tick_share: F64, heading: [Patch]) {
   claim trail.draw_tags called
   claim before trail.draw_tags(tags: tags) {
     if game.stage is :judged(trek) {
@@ -64,6 +65,13 @@ pub fn Picture.draw(self, brush: Brush, game: Game, aim: Aim, tick_share: F64, h
       and trail.draw_red_cells never called
       and throws.draw_aim never called
   }
+
+  // The gap is marked in front of the map and the aim, and hides no height and no goat that failed.
+  claim marks.draw_gap(gap: gap) called
+  claim after marks.draw_gap returned _ {
+    Picture.draw_land never called and throws.draw_aim never called
+  }
+  claim before marks.draw_gap { goat.draw_stuck never called and heights.draw never called }
 
   // The reef is painted before any cell, and so hides none.
   claim reef.draw called
@@ -97,6 +105,7 @@ pub fn Picture.draw(self, brush: Brush, game: Game, aim: Aim, tick_share: F64, h
 
   tags = trail.lay_out_tags(brush.camera, game.verdict()?.steep_steps else [], @looks, taken)
   taken += tags.map(tag => tag.patch)
+  taken += gap.map(place => marks.patch_of(brush.camera, place, @looks))
   shows_heights = brush.camera.relief < 0.6
   if shows_heights { taken.push(heights.whole_patch(brush.camera, @looks)) }
 
@@ -112,6 +121,7 @@ pub fn Picture.draw(self, brush: Brush, game: Game, aim: Aim, tick_share: F64, h
     throws.draw_aim(brush, aim, game.seabed.cells, @looks, taken)
   }
 
+  marks.draw_gap(brush, gap, @looks)
   if stuck_at is some(place) { goat.draw_stuck(brush, place, @looks[place]) }
   if shows_heights { heights.draw(brush, game.seabed.cells, @looks) }
   for blob in game.blobs {

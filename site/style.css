@@ -61,6 +61,20 @@ dialog.help b { color: #ffb76b }
   border-top: 1px solid var(--line);
 }
 
+.lines {
+  display: grid;
+  grid-template-columns: minmax(0, 1fr);
+  align-items: center;
+  column-gap: 1.5rem;
+  width: 100%;
+  max-width: 80rem;
+  margin-inline: auto;
+}
+
+@media (min-width: 1081px) {
+  .lines { grid-template-columns: repeat(2, minmax(0, 1fr)) }
+}
+
 @media (max-width: 640px), (max-height: 500px) {
   .dock { padding: 0.4rem 0.75rem 0.6rem; gap: 0.3rem }
 }

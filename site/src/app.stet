@@ -1,5 +1,6 @@
 // A game in which a volcano throws lava into the sea, to build a road for a goat.
 import widgets/tooltips { Tooltips }
+import ./ahead { Ahead }
 import ./controls { Controls }
 import ./crossings { Crossings }
 import ./heading { Heading }
@@ -24,7 +25,10 @@ view Page() {
       <Heading on.show_crossings={@overlay = :crossings} on.show_help={@overlay = :help}/>
     </div>
     <div class="dock">
-      <Report on.show_crossings={@overlay = :crossings}/>
+      <div class="lines">
+        <Report on.show_crossings={@overlay = :crossings}/>
+        <Ahead/>
+      </div>
       <Controls/>
     </div>
     if @overlay == :crossings { <Crossings on.close={close_overlay()}/> }

@@ -86,6 +86,9 @@
 /* A low window needs its room for the sea, where a finger or the keys can aim. */
 @media (max-height: 500px) {
   .sliders { display: none }
+  .sizes button, .actions button { min-height: 2rem; padding-block: 0 }
+  .sizes small { display: inline; margin-left: 0.35rem }
+  .tank { height: 0.6rem; margin-top: 0.1rem }
 }
 
 /* On a tall canvas the volcano faces the player, so its right is on the left. */

@@ -10,6 +10,7 @@ pub type Move =
   | choose(BlobSize)
   | lob
   | call_goat
+  | skip
   | undo
   | start_over
   | heights
@@ -25,6 +26,7 @@ pub live commands: List<Command<Move>> = [
   Command { id: :choose(:large), label: "Whopper", keys: "3" },
   Command { id: :lob, label: "Lob", keys: "l" },
   Command { id: :call_goat, label: "Send the goat", keys: "g" },
+  Command { id: :skip, label: "Skip the wait", keys: "s" },
   Command { id: :undo, label: "Undo", keys: "z" },
   Command { id: :start_over, label: "Start over", keys: "r" },
   Command { id: :heights, label: "Show heights", keys: "h" },
@@ -43,6 +45,7 @@ pub fn press(event: KeyEvent) {
     :choose(size) => session.set_aim(Aim { ..session.aim, size })
     :lob => session.throw()
     :call_goat => session.call_goat()
+    :skip => session.skip()
     :undo => session.take_back()
     :start_over => session.start_over()
     :heights => stage.toggle_heights()

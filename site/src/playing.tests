@@ -86,7 +86,7 @@ pub fn built(level: Level, throws: [(Int, Int, BlobSize)]) -> Road {
   var road = Road(level)
   for (direction, strength, size) in throws {
     road.make(:throw(direction, strength, size))
-    while not road.game.is_still() { _ = road.tick() }
+    road.settle()
   }
 
   road

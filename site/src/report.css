@@ -13,7 +13,7 @@ button { flex: none }
 .won p { color: var(--gold); font-weight: 600 }
 .failed p { color: #ffb3be }
 
-@media (max-width: 640px) {
+@media (max-width: 600px) {
   .report { min-height: 3.1rem }
 }
 

@@ -6,7 +6,7 @@ import ./rules/game { Blob, ticks_per_hop }
 import ./rules/gap { revealed }
 import ./rules/level { Level }
 import ./rules/levels { levels }
-import ./rules/road { Move, Road, replay }
+import ./rules/road { Move, Road, is_at_rest, replay }
 import ./rules/stars
 import ./sound
 
@@ -35,6 +35,7 @@ var history = new_history()
 var set_aside = Map<Text, Attempt>()
 
 pub live can_undo = @history.can_undo()
+pub live can_skip = not is_at_rest(@game)
 pub live has_begun = @game.throws > 0 or @game.stage is not :building
 
 pub live next_level = {
@@ -98,6 +99,16 @@ fn make(move: Move) {
   save()
 }
 
+// It's no move, so there's nothing to save or to undo.
+pub fn skip() {
+  claim never uses sound.play except [sound.verdict]
+
+  if not @can_skip { return }
+  @road.settle()
+  @version += 1
+  give_verdict()
+}
+
 // Takes back the last throw, call to the goat or fresh start.
 pub fn take_back() {
   if not @history.undo(edit @road) { return }
@@ -127,9 +138,13 @@ pub fn advance(seconds: F64) -> List<Blob> {
 
 fn tick() -> List<Blob> {
   landed = @road.tick()
-  award_stars()
   for blob in landed { sound.sizzle(blob.units) }
   if @game.stage is :walking(_, ticks) and ticks % ticks_per_hop == 0 { sound.hoof() }
-  if @game.verdict() is some(trek) { sound.verdict(trek.has_crossed) }
+  give_verdict()
   landed
+}
+
+fn give_verdict() {
+  award_stars()
+  if @game.verdict() is some(trek) { sound.verdict(trek.has_crossed) }
 }

@@ -37,7 +37,27 @@ pub fn Road.tick(edit self) -> List<Blob> {
   @game.tick()
 }
 
-fn is_at_rest(game: Game) -> Bool { game.stage is :building | :judged(_) and game.is_still() }
+// Goes on until the lava has cooled and the goat has stopped.
+pub fn Road.settle(edit self) {
+  claim @moves == old @moves and @game.level == old @game.level
+  claim is_at_rest(@game) and @pause >= old @pause
+  claim waited(old @game, @pause - old @pause) == some(@game)
+
+  while not is_at_rest(@game) {
+    invariant @pause >= old @pause and waited(old @game, @pause - old @pause) == some(@game)
+
+    _ = @tick()
+  }
+}
+
+pub fn is_at_rest(game: Game) -> Bool {
+  claim result
+    == (game.blobs.is_empty()
+      and (every cell in game.seabed.cells { cell.lava == 0 and cell.heat == 0 })
+      and game.stage is not (:cooling | :walking(_, _)))
+
+  game.stage is :building | :judged(_) and game.is_still()
+}
 
 fn is_allowed(game: Game, move: Move) -> Bool {
   if move is :call_goat { game.stage is :building } else { game.can_throw() }
@@ -81,7 +101,7 @@ pub fn replay(level: Level, moves: [TimedMove]) -> Replay? {
     road.make(timed.move)
   }
 
-  while not is_at_rest(road.game) { _ = road.tick() }
+  road.settle()
   Replay { road, earlier }
 }
 

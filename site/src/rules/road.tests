@@ -40,3 +40,20 @@ test is_playable {
   [(1, spit)]                             => false
   [(0, spit), (1_000_000_000_000, spit)]  => false
 }
+
+test "a road with Skips in it ends as one that waited, and is saved as the same moves" (
+  steps: [(Move, Wait?); 4],
+) {
+  var skipping = Road(strait(150)), waiting = Road(strait(150))
+  for (move, ticks) in steps {
+    if is_allowed(waiting.game, move) {
+      skipping.make(move)
+      waiting.make(move)
+    }
+
+    for _ in 0..(ticks else 200) { _ = waiting.tick() }
+    for _ in 0..(ticks else 0) { _ = skipping.tick() }
+    if ticks is none { skipping.settle() }
+    expect skipping == waiting
+  }
+}

@@ -1,8 +1,8 @@
 import test_tabs { css, wait }
 import ./playing {
-  aims_to_the_cliffs, built, choose_crossing, color_at, load, lob, lob_by_aim, open_game, spot,
-  text_of,
+  aims_to_the_cliffs, choose_crossing, color_at, load, lob, lob_by_aim, open_game, spot, text_of,
 }
+import ./rules/fixtures { built }
 import ./rules/levels { levels }
 
 with test_tabs

@@ -4,7 +4,6 @@ import test_tabs { BrowserTab, TestColor, css, open_blank_tab, wait }
 import ./rules/aim { Aim, BlobSize }
 import ./rules/grid { Place, Point, center, place_at }
 import ./rules/game { Game }
-import ./rules/level { Level }
 import ./rules/road { Road }
 import ./scene/looks { Look }
 import ./scene/camera { Camera }
@@ -79,17 +78,6 @@ pub fn fail_at_the_cliffs(tab: BrowserTab) {
 
   tab.click("Send the goat")
   wait(5s)
-}
-
-// A crossing after some throws, each of which has cooled.
-pub fn built(level: Level, throws: [(Int, Int, BlobSize)]) -> Road {
-  var road = Road(level)
-  for (direction, strength, size) in throws {
-    road.make(:throw(direction, strength, size))
-    road.settle()
-  }
-
-  road
 }
 
 // Opening a saved road is much quicker than playing it.

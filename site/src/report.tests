@@ -1,5 +1,6 @@
 import test_tabs { wait }
-import ./playing { built, cells_with, gap_ink, load, open_game, text_of }
+import ./playing { cells_with, gap_ink, load, open_game, text_of }
+import ./rules/fixtures { built }
 import ./rules/gap { revealed }
 import ./rules/game { Game }
 import ./rules/grid { Point }

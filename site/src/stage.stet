@@ -45,7 +45,14 @@ fn animate(canvas: HTMLCanvasElement) {
     camera = Camera(width, height, relief: shown_relief)
     @is_tall = camera.is_tall
     brush = Brush { pen, camera, seconds: scenery_seconds(now) }
-    picture.draw(brush, session.game, session.gap_cells, session.aim, session.tick_share, heading_patches())
+    picture.draw(
+      brush,
+      session.game,
+      session.gap_cells,
+      session.aim,
+      session.tick_share,
+      heading_patches(),
+    )
   }
 }
 

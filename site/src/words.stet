@@ -36,7 +36,8 @@ pub fn report(game: Game, gap_size: Int) -> Text {
     :walking(_, _) => "The goat is trying the crossing…"
     :judged(trek) if trek.has_crossed =>
       "The goat crossed in {trek.steps().with_noun("step", "steps")}!"
-    :judged(trek) if game.reserve > 0 => "{obstacle(trek, gap_size)} Lob more lava to mend the road."
+    :judged(trek) if game.reserve > 0 =>
+      "{obstacle(trek, gap_size)} Lob more lava to mend the road."
     :judged(trek) => "{obstacle(trek, gap_size)} The lava has run out."
   }
 }

@@ -18,8 +18,9 @@ pub fn patch_of(camera: Camera, place: Place, looks: [Look]) -> Patch {
 pub fn draw_gap(brush: Brush, gap: [Place], looks: [Look]) {
   camera = brush.camera
   for place in gap {
-    diamond = [xy(1.0, 0.0), xy(0.0, 1.0), xy(-1.0, 0.0), xy(0.0, -1.0)]
-      .map(corner => top_of(camera, place, looks) + camera.offset(corner * 0.3))
+    diamond = [xy(1.0, 0.0), xy(0.0, 1.0), xy(-1.0, 0.0), xy(0.0, -1.0)].map(
+      corner => top_of(camera, place, looks) + camera.offset(corner * 0.3)
+    )
     brush.fill(diamond, "#1a1033")
     brush.line(diamond, "#ffee33", max(1.3, camera.scale * 0.05), is_closed: true)
   }

@@ -41,7 +41,15 @@ pub fn Picture.advance(edit self, game: Game, landed: [Blob], seconds: F64) {
 
 // `tick_share` is how much of the time to the next tick has passed, and `heading` is where the page
 // covers the canvas.
-pub fn Picture.draw(self, brush: Brush, game: Game, gap: [Place], aim: Aim, tick_share: F64, heading: [Patch]) {
+pub fn Picture.draw(
+  self,
+  brush: Brush,
+  game: Game,
+  gap: [Place],
+  aim: Aim,
+  tick_share: F64,
+  heading: [Patch],
+) {
   claim trail.draw_tags called
   claim before trail.draw_tags(tags: tags) {
     if game.stage is :judged(trek) {
@@ -71,6 +79,7 @@ pub fn Picture.draw(self, brush: Brush, game: Game, gap: [Place], aim: Aim, tick
   claim after marks.draw_gap returned _ {
     Picture.draw_land never called and throws.draw_aim never called
   }
+
   claim before marks.draw_gap { goat.draw_stuck never called and heights.draw never called }
 
   // The reef is painted before any cell, and so hides none.

@@ -1,5 +1,6 @@
 // The keyboard shortcuts.
 import widgets/shortcuts { Command, Listener }
+import ./progress
 import ./rules/aim { Aim, BlobSize }
 import ./session
 import ./stage
@@ -14,6 +15,7 @@ pub type Move =
   | undo
   | start_over
   | heights
+  | forecast
 
 // The arrows turn with the map. On a tall one the volcano faces down, so its right is on the left.
 pub live commands: List<Command<Move>> = [
@@ -30,6 +32,7 @@ pub live commands: List<Command<Move>> = [
   Command { id: :undo, label: "Undo", keys: "z" },
   Command { id: :start_over, label: "Start over", keys: "r" },
   Command { id: :heights, label: "Show heights", keys: "h" },
+  Command { id: :forecast, label: "Forecast", keys: "f" },
 ]
 
 var listener = Listener()
@@ -49,5 +52,6 @@ pub fn press(event: KeyEvent) {
     :undo => session.take_back()
     :start_over => session.start_over()
     :heights => stage.toggle_heights()
+    :forecast => progress.toggle_forecast()
   }
 }

@@ -59,7 +59,7 @@ test "a laptop that's zoomed in has no sliders, so its help has to list the keys
 
 const labels = [
   "Turn left", "Turn right", "Weaker", "Stronger", "Spit", "Dollop", "Whopper", "Lob",
-  "Send the goat", "Skip the wait", "Undo", "Start over", "Show heights",
+  "Send the goat", "Skip the wait", "Undo", "Start over", "Show heights", "Forecast",
 ]
 
 test "in any window, the help lists every key, and none runs off its side" {

@@ -53,10 +53,14 @@ pub fn lob(tab: BrowserTab, column: Int, row: Int, size: BlobSize) {
   lob_by_aim(tab, aim.direction, aim.strength, size)
 }
 
-pub fn lob_by_aim(tab: BrowserTab, direction: Int, strength: Int, size: BlobSize) {
+pub fn set_aim(tab: BrowserTab, direction: Int, strength: Int, size: BlobSize) {
   tab.type("Direction", "{direction}")
   tab.type("Strength", "{strength}")
   tab.click("{size.label}, {size.units} units")
+}
+
+pub fn lob_by_aim(tab: BrowserTab, direction: Int, strength: Int, size: BlobSize) {
+  set_aim(tab, direction, strength, size)
   tab.click("Lob")
 }
 

@@ -1,5 +1,5 @@
-// What's kept between visits: the stars that have been earned, each crossing's road, and which
-// crossing was open.
+// What's kept between visits: the stars that have been earned, each crossing's road, which
+// crossing was open, and whether the forecast is on.
 import json { Json }
 import storage
 import ./rules/road { TimedMove }
@@ -33,6 +33,11 @@ pub fn stars_of(level: Str) -> List<Star> { @saved.value.stars.get(level) else [
 pub fn remember_level(level: Text) { @saved.change(it => it.level = level) }
 
 pub fn award(level: Text, earned: List<Star>) { @saved.change(it => it.award(level, earned)) }
+
+live forecast_setting = storage.slot("causeway-forecast", true)
+pub live shows_forecast = @forecast_setting.value
+
+pub fn toggle_forecast() { @forecast_setting.set(not @shows_forecast) }
 
 // Each road has a key of its own, so saving or spoiling one can't touch another, or the stars.
 fn road_key(level: Str) -> Text { "causeway-road/{level}" }

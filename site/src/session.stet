@@ -2,6 +2,7 @@
 import extra/undo { History }
 import ./progress
 import ./rules/aim { Aim, BlobSize }
+import ./rules/forecast { foresee }
 import ./rules/game { Blob, ticks_per_hop }
 import ./rules/gap { revealed }
 import ./rules/level { Level }
@@ -22,6 +23,7 @@ var road = Road(levels.first_where(level => level.name == progress.last_level) e
 pub live game = @road.game
 pub live gap_cells = revealed(@game)
 pub var aim = Aim { direction: 20, strength: 16 }
+pub live foreseen = if progress.shows_forecast { foresee(@road, @aim) } else { none }
 
 // How much of the time to the next tick has passed, from 0 to 1.
 pub var tick_share = 0.0

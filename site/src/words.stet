@@ -2,9 +2,10 @@
 import ./rules/aim { Direction }
 import ./rules/cell { Cell }
 import ./rules/footing { step_limit }
+import ./rules/forecast { Forecast }
 import ./rules/game { Game }
 import ./rules/goat { Trek }
-import ./rules/stars { Star, broad_columns }
+import ./rules/stars { Star, broad_columns, earned }
 
 // Left and right are the volcano's own, as it faces the next island.
 pub fn direction(degrees: Direction) -> Text {
@@ -46,6 +47,23 @@ fn obstacle(trek: Trek, gap_size: Int) -> Text {
   gap = if gap_size > 0 { " The gap is {gap_size.with_noun("cell", "cells")}." } else { "" }
   if trek.steep_steps.is_empty() { return "The goat ran out of dry road.{gap}" }
   "The goat found no way on. The red steps are too steep, as its limit is {step_limit}.{gap}"
+}
+
+pub fn foretell(foreseen: Forecast) -> Text {
+  ending = foreseen.ending
+  columns = goal(:masonry, ending)
+  if ending.verdict() is some(trek) and trek.has_crossed {
+    steps = trek.steps().with_noun("step", "steps")
+    prize = earned(ending).size.with_noun("star", "stars")
+    return "The goat would cross in {steps} for {prize}, with {columns}."
+  }
+
+  warning = if foreseen.is_dead_end() { "Last lava! " } else { "" }
+  if foreseen.gap.is_empty() {
+    return "{warning}The road would be dry but too steep, with {columns}."
+  }
+
+  "{warning}The gap would be {foreseen.gap.size.with_noun("cell", "cells")}, with {columns}."
 }
 
 expect [direction(-5), direction(0), direction(20)] == ["5° left", "ahead", "20° right"]

@@ -15,6 +15,9 @@ pub data Gain { place: Place, fate: Fate }
 // `ending` is the game once the goat has given its verdict.
 pub data Forecast { ending: Game, gains: List<Gain>, gap: List<Place> }
 
+// The goat would fail, with no lava left to mend the road.
+pub fn Forecast.is_dead_end(self) -> Bool { @ending.reserve == 0 and not @ending.is_won() }
+
 pub fn foresee(take road: Road, aim: Aim) -> Forecast? {
   spec now = (old road).game
   claim (result is none) == not now.can_throw()

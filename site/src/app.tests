@@ -11,6 +11,9 @@ with test_tabs
 test "a click turns a patch of sea into glowing lava, and then into gray rock" {
   set_time_limit(120s)
   tab = open_game()
+
+  // The forecast would mark the lava, which is going to be rock.
+  tab.press("f")
   (bed, top) = (spot(tab, 12, 8, -2), spot(tab, 12, 8, 3))
   water = color_at(tab, top)
   expect water.g > water.r + 50
@@ -175,9 +178,13 @@ test "with the ruler on, the aim's label is written past the last row of heights
   set_time_limit(120s)
   tab = open_game(width: 1280, height: 800)
   tab.press("h")
+
+  // A forecast marks the last row, and the label has to clear those marks too.
+  (has_forecast, past_front) = each((false, 21.0), (true, 28.0))
+  if not has_forecast { tab.press("f") }
   box = tab.bounding_box(sea)
   camera = Camera(box.width, box.height, relief: 0.15)
-  for (row, last_row, past) in [(2, 0, -22.0), (12, 14, 21.0)] {
+  for (row, last_row, past) in [(2, 0, -22.0), (12, 14, past_front)] {
     point_at(tab, camera.project(center(place_at(10, row)), -6.0))
     wait(1s)
     label = camera.project(center(place_at(10, last_row)), -9.0) + Point { y: past }

@@ -1,9 +1,10 @@
 import test_tabs { BrowserTab, css, wait }
 import ./playing {
   aims_to_the_cliffs, bridge_the_shallows, choose_crossing, color_at, fail_at_the_cliffs,
-  goat_white, lob, open_game, sea, spot, text_of,
+  goat_white, load, lob, open_game, sea, set_aim, spot, text_of,
 }
 import ./rules/aim { Aim }
+import ./rules/fixtures { built }
 import ./rules/game { Game }
 import ./rules/grid { Point, center, place_at }
 import ./rules/levels { levels }
@@ -158,5 +159,17 @@ test "on a phone, the goat that failed can be seen, and every tag can be read" {
     // The heading is clear of the map, wherever a goat may stop.
     (box, heading) = (tab.bounding_box(sea), tab.bounding_box(css("header")))
     expect heading.height <= Camera(box.width, box.height).horizon()
+  }
+}
+
+test "the tags can be read through a forecast that lies on them" {
+  set_time_limit(180s)
+  tab = open_game(width: 375, height: 553)
+  load(tab, built(levels[2], [(19, 16, :large), (11, 36, :large), (8, 51, :large)]))
+  for key in ["g", "s"] { tab.press(key) }
+  for (direction, strength) in [(4, 58), (8, 56)] {
+    set_aim(tab, direction, strength, :large)
+    wait(250ms)
+    expect_four_clear_tags(tab, failed_at_the_cliffs())
   }
 }

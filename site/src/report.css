@@ -8,7 +8,7 @@
   color: #dbe5f3;
 }
 
-p { margin: 0; font-size: 1rem; line-height: 1.2; text-align: center }
+p { margin: 0; font-size: 0.95rem; line-height: 1.2; text-align: center }
 button { flex: none }
 .won p { color: var(--gold); font-weight: 600 }
 .failed p { color: #ffb3be }

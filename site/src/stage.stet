@@ -50,6 +50,7 @@ fn animate(canvas: HTMLCanvasElement) {
       session.game,
       session.gap_cells,
       session.aim,
+      session.foreseen,
       session.tick_share,
       heading_patches(),
     )

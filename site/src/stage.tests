@@ -1,7 +1,12 @@
 import test_tabs { TestColor, wait }
-import ./playing { choose_crossing, color_at, open_game, sea, spot }
+import ./playing {
+  cells_with, choose_crossing, color_at, gap_ink, goat_white, open_game, sea, set_aim, spot,
+}
+import ./rules/aim { Aim }
+import ./rules/forecast { Fate, foresee }
 import ./rules/grid { Point, center, columns, place_at, rows }
 import ./rules/levels { levels }
+import ./rules/road { Road }
 
 with test_tabs
 
@@ -42,5 +47,61 @@ test "in any window, each side of the map has a reef on the canvas, and its cell
       .filled_by(24, at => bed + step * (0.5 + F64(at) * 0.07))
       .filter(at => 0.0 <= at.x < box.width and camera.horizon() < at.y < box.height - 1.0)
       .any(at => is_coral(color_at(tab, at)))
+  }
+}
+
+const ripple_blue = TestColor { r: 143, g: 243, b: 255, a: 255 }
+const outline_white = TestColor { r: 255, g: 255, b: 255, a: 255 }
+const column_green = TestColor { r: 196, g: 255, b: 112, a: 255 }
+
+test "each cell that would gain rock has the mark of its fate, until the forecast is turned off" {
+  set_time_limit(240s)
+  road = Road(levels[0])
+  foreseen =
+    foresee(road, Aim { direction: 4, strength: 48, size: :large }) else panic("there's lava")
+  tab = open_game(width: 1280, height: 800)
+  set_aim(tab, 4, 48, :large)
+  wait(250ms)
+  for (fate, ink, x) in [
+    (Fate.wet, ripple_blue, 0.38),
+    (Fate.dry, outline_white, 0.4),
+    (Fate.broad, column_green, 0.29),
+  ] {
+    expect cells_with(tab, road.game, ink, Point { x })
+      == foreseen.gains.filter(gain => gain.fate == fate).map(gain => gain.place)
+  }
+
+  tab.press("f")
+  wait(250ms)
+  expect cells_with(tab, road.game, outline_white, Point { x: 0.4 }).is_empty()
+}
+
+test "in the smallest windows, a forecast that lies on the gap hides none of its diamonds" {
+  set_time_limit(240s)
+  tab = open_game()
+  set_aim(tab, 4, 48, :large)
+  for key in ["g", "s"] { tab.press(key) }
+  for (width, height) in [(390, 800), (375, 553), (640, 360)] {
+    tab.resize(width, height, pixel_ratio: 2.0)
+    wait(250ms)
+    expect cells_with(tab, Road(levels[0]).game, gap_ink, Point {}).size == 12
+  }
+}
+
+test "neither the marks nor the label hide the goat at home" {
+  set_time_limit(180s)
+  tab = open_game(width: 390, height: 800)
+  tab.set_reduced_motion(true)
+  set_aim(tab, -40, 60, :large)
+  wait(250ms)
+  foot = spot(tab, 3, 9, 2)
+  coat = List
+    .filled_by(144, at => foot + Point { x: F64(at % 12 - 5), y: F64(-at / 12) } * 2.0)
+    .filter(at => color_at(tab, at) == goat_white)
+  expect coat.size >= 25
+  for (direction, strength) in [(70, 0), (70, 5), (45, 12), (30, 18)] {
+    set_aim(tab, direction, strength, :large)
+    wait(250ms)
+    expect coat.all(at => color_at(tab, at) == goat_white)
   }
 }

@@ -51,6 +51,12 @@ pub fn draw(brush: Brush, game: Game, hop: Hop, looks: [Look]) {
   })
 }
 
+// This leaves room for it to leap.
+pub fn home_patch(camera: Camera, looks: [Look]) -> Patch {
+  foot = camera.project(center(goat_home), looks[goat_home].height)
+  Patch.around(foot + xy(0.06, -0.6) * camera.scale, xy(1.0, 1.4) * camera.scale)
+}
+
 // In a small window a goat that's stuck is drawn larger than life, so that it can be found.
 fn stuck_scale(camera: Camera) -> F64 { max(camera.scale, 26.0) }
 

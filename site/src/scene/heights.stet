@@ -21,8 +21,9 @@ pub fn whole_patch(camera: Camera, looks: [Look]) -> Patch {
   Patch.around((low + high) / 2.0, high - low + xy(2.2, 1.4) * letter_size(camera))
 }
 
-// The volcano's own cells are left out, since neither lava nor the goat can get onto them.
-pub fn draw(brush: Brush, cells: [Cell], looks: [Look]) {
+// The volcano's own cells are left out, since neither lava nor the goat can get onto them. In a
+// small window a height covers its cell's mark, so it takes that mark's color from `inks`.
+pub fn draw(brush: Brush, cells: [Cell], looks: [Look], inks: Map<Place, Text>) {
   require cells.size == cell_count
   claim every place: Place { cells[place].is_volcano or write(place: place) called }
   claim before write(place: place, label: label) {
@@ -39,13 +40,15 @@ pub fn draw(brush: Brush, cells: [Cell], looks: [Look]) {
   for place in 0..cell_count {
     cell = cells[place]
     if cell.is_volcano { continue }
-    write(brush, place, "{cell.height()}", looks[place], is_dry: cell.is_dry())
+    is_bold = cell.is_dry() or inks.has(place)
+    ink: Str = inks.get(place) else if is_bold { "#ffffff" } else { "#e4fbffa8" }
+    write(brush, place, "{cell.height()}", looks[place], ink, is_bold: is_bold)
   }
 }
 
-fn write(brush: Brush, place: Place, label: Str, look: Look, is_dry: Bool = false) {
+fn write(brush: Brush, place: Place, label: Str, look: Look, ink: Str, is_bold: Bool = false) {
   at = brush.camera.project(center(place), look.height)
-  if is_dry { brush.pen.stroke_text(label, at.x, at.y) }
-  brush.pen.fill_style = if is_dry { "#ffffff" } else { "#e4fbffa8" }
+  if is_bold { brush.pen.stroke_text(label, at.x, at.y) }
+  brush.pen.fill_style = ink
   brush.pen.fill_text(label, at.x, at.y)
 }

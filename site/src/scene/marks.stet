@@ -1,9 +1,29 @@
 // Marks that lie flat on the cells, in front of the map, so that no cliff hides one.
+import math { pi }
+import ../rules/forecast { Fate, Gain }
 import ../rules/grid { Place, Point, center }
 import ./brush { Brush, xy }
 import ./camera { Camera }
 import ./looks { Look }
 import ./patch { Patch }
+
+// This sets a pale mark off from sand, shallows and lava.
+const shade = "#0c1a2eb0"
+const gap_ink = "#ffee33"
+
+table ink_of(fate: Fate) -> Str {
+  :wet   => "#8ff3ff"
+  :dry   => "#ffffff"
+  :broad => "#c4ff70"
+}
+
+// The color of each marked cell's foremost mark.
+pub fn inks(gains: [Gain], gap: [Place]) -> Map<Place, Text> {
+  var found = Map<Place, Text>()
+  for gain in gains { found[gain.place] = ink_of(gain.fate) }
+  for place in gap { found[place] = gap_ink }
+  found
+}
 
 fn top_of(camera: Camera, place: Place, looks: [Look]) -> Point {
   camera.project(center(place), looks[place].height)
@@ -11,17 +31,56 @@ fn top_of(camera: Camera, place: Place, looks: [Look]) -> Point {
 
 // The room that any mark on this cell takes up.
 pub fn patch_of(camera: Camera, place: Place, looks: [Look]) -> Patch {
-  Patch.around(top_of(camera, place, looks), xy(1.1, 1.1 * camera.slant) * camera.scale)
+  Patch.around(top_of(camera, place, looks), xy(1.0, camera.slant) * camera.scale)
+}
+
+fn diamond(camera: Camera, place: Place, looks: [Look]) -> List<Point> {
+  top = top_of(camera, place, looks)
+  List.filled_by(4, at => top + camera.offset(Point.at_angle(pi * F64(at) / 2.0) * 0.3))
 }
 
 // A diamond is dark inside, so that a height can be read on it.
 pub fn draw_gap(brush: Brush, gap: [Place], looks: [Look]) {
-  camera = brush.camera
-  for place in gap {
-    diamond = [xy(1.0, 0.0), xy(0.0, 1.0), xy(-1.0, 0.0), xy(0.0, -1.0)].map(
-      corner => top_of(camera, place, looks) + camera.offset(corner * 0.3)
-    )
-    brush.fill(diamond, "#1a1033")
-    brush.line(diamond, "#ffee33", max(1.3, camera.scale * 0.05), is_closed: true)
+  for place in gap { brush.fill(diamond(brush.camera, place, looks), "#1a1033") }
+  outline_gap(brush, gap, looks)
+}
+
+pub fn outline_gap(brush: Brush, gap: [Place], looks: [Look]) {
+  width = max(1.3, brush.camera.scale * 0.05)
+  for place in gap { brush.line(diamond(brush.camera, place, looks), gap_ink, width, is_closed: true) }
+}
+
+// These are only outlines, so that none can be taken for rock or lava.
+pub fn draw_gains(brush: Brush, gains: [Gain], looks: [Look]) {
+  claim every gain in gains { draw_gain(gain: gain) called }
+
+  for gain in gains {
+    draw_gain(brush, gain, top_of(brush.camera, gain.place, looks))
   }
+}
+
+// Each keeps to its cell's rim, and leaves the middle for a diamond or a height.
+fn draw_gain(brush: Brush, gain: Gain, top: Point) {
+  ink = ink_of(gain.fate)
+  match gain.fate {
+    :wet => stroke(brush, ripple(brush.camera, top), ink)
+    :dry => stroke(brush, brush.hexagon(top, size: 0.8), ink, is_closed: true)
+    :broad => for size in [0.88, 0.58] {
+      stroke(brush, brush.hexagon(top, size: size), ink, is_closed: true)
+    }
+  }
+}
+
+// The lower part of a circle, whichever way the map is turned.
+fn ripple(camera: Camera, middle: Point) -> List<Point> {
+  List.filled_by(9, at => {
+    along = Point.at_angle(pi * F64(at) / 8.0) * (0.38 * camera.scale)
+    middle + xy(along.x, along.y * camera.slant)
+  })
+}
+
+fn stroke(brush: Brush, points: [Point], color: Str, is_closed: Bool = false) {
+  width = max(1.2, brush.camera.scale * 0.06)
+  brush.line(points, shade, width + 1.6, is_closed: is_closed)
+  brush.line(points, color, width, is_closed: is_closed)
 }

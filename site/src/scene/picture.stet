@@ -1,6 +1,7 @@
 // Paints one frame, from the back to the front.
 import browser
 import ../rules/aim { Aim }
+import ../rules/forecast { Forecast }
 import ../rules/game { Blob, Game }
 import ../rules/grid { Place, cell_count, center }
 import ./basalt
@@ -47,6 +48,7 @@ pub fn Picture.draw(
   game: Game,
   gap: [Place],
   aim: Aim,
+  foreseen: Forecast?,
   tick_share: F64,
   heading: [Patch],
 ) {
@@ -74,13 +76,24 @@ pub fn Picture.draw(
       and throws.draw_aim never called
   }
 
-  // The gap is marked in front of the map and the aim, and hides no height and no goat that failed.
+  // The gap is marked in front of the map and the aim, and behind the heights and a goat that failed.
   claim marks.draw_gap(gap: gap) called
   claim after marks.draw_gap returned _ {
     Picture.draw_land never called and throws.draw_aim never called
   }
 
   claim before marks.draw_gap { goat.draw_stuck never called and heights.draw never called }
+
+  // The forecast's marks are in front of the map and the aim, and behind the gap's marks, the
+  // heights and the goat.
+  claim if foreseen is some(forecast) { marks.draw_gains(gains: forecast.gains) called }
+  claim before marks.draw_gains { marks.draw_gap never called and heights.draw never called }
+
+  claim after marks.draw_gains returned _ {
+    Picture.draw_land never called
+      and throws.draw_aim never called
+      and (foreseen is none or goat.draw called or goat.draw_stuck called)
+  }
 
   // The reef is painted before any cell, and so hides none.
   claim reef.draw called
@@ -112,27 +125,42 @@ pub fn Picture.draw(
     taken.push(goat.stuck_patch(brush.camera, place, @looks[place]))
   }
 
+  taken += gap.map(place => marks.patch_of(brush.camera, place, @looks))
   tags = trail.lay_out_tags(brush.camera, game.verdict()?.steep_steps else [], @looks, taken)
   taken += tags.map(tag => tag.patch)
-  taken += gap.map(place => marks.patch_of(brush.camera, place, @looks))
+  gains = foreseen?.gains else []
+  taken += gains.map(gain => marks.patch_of(brush.camera, gain.place, @looks))
+  if foreseen is not none and stuck_at is none { taken.push(goat.home_patch(brush.camera, @looks)) }
   shows_heights = brush.camera.relief < 0.6
   if shows_heights { taken.push(heights.whole_patch(brush.camera, @looks)) }
 
   order = brush.camera.back_to_front()
   sky.draw(brush)
   @draw_sea(brush, game, order)
-  @draw_land(brush, game, order, tick_share)
+  @draw_land(brush, game, order, tick_share, shows_goat: stuck_at is none and foreseen is none)
   @draw_firelight(brush)
   @spray.draw(brush)
   trail.draw_red_cells(brush, tags, @looks)
   if game.is_won() { @draw_goat_in_front(brush, game) }
   if game.can_throw() {
-    throws.draw_aim(brush, aim, game.seabed.cells, @looks, taken)
+    throws.draw_aim(brush, aim, foreseen, game.seabed.cells, @looks, taken)
   }
 
+  marks.draw_gains(brush, gains, @looks)
   marks.draw_gap(brush, gap, @looks)
-  if stuck_at is some(place) { goat.draw_stuck(brush, place, @looks[place]) }
-  if shows_heights { heights.draw(brush, game.seabed.cells, @looks) }
+  if stuck_at is some(place) {
+    goat.draw_stuck(brush, place, @looks[place])
+
+    // In a small window, the goat would otherwise hide the start of the gap.
+    marks.outline_gap(brush, gap, @looks)
+  } else if foreseen is not none {
+    goat.draw(brush, game, goat.current_hop(game, tick_share), @looks)
+  }
+
+  if shows_heights {
+    heights.draw(brush, game.seabed.cells, @looks, marks.inks(gains, gap))
+  }
+
   for blob in game.blobs {
     throws.draw_blob(brush, blob, @looks[blob.landing].height, tick_share)
   }
@@ -154,7 +182,14 @@ fn Picture.draw_sea(self, brush: Brush, game: Game, order: [Place]) {
   }
 }
 
-fn Picture.draw_land(self, brush: Brush, game: Game, order: [Place], tick_share: F64) {
+fn Picture.draw_land(
+  self,
+  brush: Brush,
+  game: Game,
+  order: [Place],
+  tick_share: F64,
+  shows_goat: Bool = true,
+) {
   volcano_front = order.last_where(place => game.seabed.cells[place].is_volcano)
   hop = goat.current_hop(game, tick_share)
   goat_front = order.last_where(place => place == hop.from or place == hop.to)
@@ -167,7 +202,7 @@ fn Picture.draw_land(self, brush: Brush, game: Game, order: [Place], tick_share:
     if walked.has(place) { trail.draw_footprint(brush, place, look) }
     if place == volcano_front { volcano.draw(brush, game, tick_share) }
     if place == game.level.goal { goat.draw_flag(brush, place, look) }
-    if place == goat_front and goat.stuck_at(game) is none { goat.draw(brush, game, hop, @looks) }
+    if place == goat_front and shows_goat { goat.draw(brush, game, hop, @looks) }
   }
 }
 

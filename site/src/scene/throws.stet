@@ -1,6 +1,7 @@
 // Where the volcano is aiming, and the blobs that are in the air.
 import ../rules/aim { Aim, BlobSize }
 import ../rules/cell { Cell }
+import ../rules/forecast { Forecast }
 import ../rules/game { Blob }
 import ../rules/grid { Place, Point, center }
 import ../words
@@ -12,6 +13,7 @@ import ./patch { Patch }
 import ./volcano
 
 const label_size = 13.0
+const small_label_size = 11.0
 
 // Roughly how far most of a blob spreads in the sea, in cells.
 table usual_spread(size: BlobSize) -> F64 {
@@ -32,7 +34,14 @@ fn along_arc(brush: Brush, end: Point, share: F64) -> Point {
 }
 
 // The aim's label keeps clear of what's taken, and is left out if there's no room for it.
-pub fn draw_aim(brush: Brush, aim: Aim, cells: [Cell], looks: [Look], taken: [Patch]) {
+pub fn draw_aim(
+  brush: Brush,
+  aim: Aim,
+  foreseen: Forecast?,
+  cells: [Cell],
+  looks: [Look],
+  taken: [Patch],
+) {
   landing = aim.landing()
   height = looks[landing].height
   end = surface(brush, landing, height)
@@ -42,19 +51,60 @@ pub fn draw_aim(brush: Brush, aim: Aim, cells: [Cell], looks: [Look], taken: [Pa
     brush.disc(along_arc(brush, end, share), 1.0 + brush.camera.scale * 0.03, "#ffe2a8d0")
   }
 
-  spread = usual_spread(aim.size)
-  brush.ring(end, spread, "#ffe2a8a0")
-  target = brush.hexagon(brush.camera.project(center(landing), height), size: 0.94)
+  if foreseen is none { brush.ring(end, usual_spread(aim.size), "#ffe2a8a0") }
+  top = brush.camera.project(center(landing), height)
+  target = brush.hexagon(top, size: 0.94)
   brush.fill(target, "#ffb04a80")
-  brush.line(target, "#fff1cf", 2.0, is_closed: true)
+  if foreseen is none {
+    brush.line(target, "#fff1cf", 2.0, is_closed: true)
+  } else {
+    // An outline would be taken for one of the forecast's marks, so the target gets a cross.
+    for arm in [xy(0.2, 0.2), xy(0.2, -0.2)].map(arm => brush.camera.offset(arm)) {
+      brush.line([top - arm, top + arm], "#fff1cf", 2.0)
+    }
+  }
 
   // On a tall canvas the road runs downward, so the label goes above, clear of what lies ahead.
   gap = brush.camera.scale * 0.9 + 12.0
   text = words.describe(cells[landing])
   middle = end + xy(0.0, if brush.camera.is_tall { -gap } else { gap })
-  wanted = Patch.around(middle, brush.measure_tag(text, label_size))
-  patch = wanted.moved_clear(brush.camera.canvas(), taken) else return
-  brush.tag(patch, text, "#0c1a2ed0", label_size)
+  var lines: List<Text> = [text]
+  if foreseen is some(Forecast { ending, .. }) {
+    lines.push("→ {words.describe(ending.seabed.cells[landing])}")
+  }
+
+  // Where one long line doesn't fit, two short ones may.
+  if not draw_label(brush, [lines.join(" ")], label_size, middle, taken) and lines.size > 1 {
+    _ = draw_label(brush, lines, small_label_size, middle, taken)
+  }
+}
+
+// Returns false if there's no room for it.
+fn draw_label(
+  brush: Brush,
+  lines: [Text],
+  letter_size: F64,
+  middle: Point,
+  taken: [Patch],
+) -> Bool {
+  var size = Point {}
+  for line in lines {
+    needed = brush.measure_tag(line, letter_size)
+    size = xy(max(size.x, needed.x), size.y + needed.y)
+  }
+
+  patch = Patch.around(middle, size).moved_clear(brush.camera.canvas(), taken) else return false
+  for at, line in lines {
+    height = patch.height / lines.size
+    brush.tag(
+      Patch { ..patch, top: patch.top + at * height, height },
+      line,
+      "#0c1a2ed0",
+      letter_size,
+    )
+  }
+
+  true
 }
 
 pub fn draw_blob(brush: Brush, blob: Blob, height: F64, tick_share: F64) {

@@ -1,6 +1,7 @@
 import test_tabs { TestColor, wait }
 import ./playing {
-  cells_with, choose_crossing, color_at, gap_ink, goat_white, open_game, sea, set_aim, spot,
+  cells_with, choose_crossing, color_at, gap_ink, goat_white, open_game, point_at, sea, set_aim,
+  spot, text_of,
 }
 import ./rules/aim { Aim }
 import ./rules/forecast { Fate, foresee }
@@ -10,13 +11,18 @@ import ./rules/road { Road }
 
 with test_tabs
 
-// Coral is pink, unlike the sea, the land and the rock of a road.
-fn is_coral(color: TestColor) -> Bool { color.r > max(170, color.g + 50) and color.b > color.g }
+// Coral is a dusky mauve, unlike the sea, the land and the rock of a road.
+fn is_coral(color: TestColor) -> Bool { color.r > max(88, color.g + 25) and color.b > color.g }
 
 test "there's something other than open sea past the east edge of the map" {
   tab = open_game()
   edge = spot(tab, 22, 11, 0)
-  expect List.filled_by(20, x => color_at(tab, edge + Point { x: F64(20 + x) })).any(is_coral)
+  past_the_edge = List.filled_by(20, x => color_at(tab, edge + Point { x: F64(20 + x) }))
+  expect past_the_edge.any(is_coral)
+
+  // None of it is as bright as the shallows, where a road goes.
+  shallows = color_at(tab, spot(tab, 12, 8, -2))
+  expect past_the_edge.all(color => max(color.r, max(color.g, color.b)) < shallows.g - 40)
 }
 
 test "in any window, each side of the map has a reef on the canvas, and its cells show in full" {
@@ -28,7 +34,12 @@ test "in any window, each side of the map has a reef on the canvas, and its cell
   // This crossing is deep all round, so its cells are drawn the farthest toward the front.
   level = levels[4]
   choose_crossing(tab, level.name)
-  if shown_relief < 1.0 { tab.press("h") }
+
+  // With the ruler on, a forecast's long label would lie on the reef where it's sampled.
+  if shown_relief < 1.0 {
+    for key in ["h", "f"] { tab.press(key) }
+  }
+
   wait(1s)
   box = tab.bounding_box(sea)
   (camera, cells) = (Camera(box.width, box.height, relief: shown_relief), level.cells())

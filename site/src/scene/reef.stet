@@ -3,7 +3,8 @@ import ../rules/grid { Point, columns, row_spacing, rows }
 import ./brush { Brush, scatter, xy }
 import ./camera { Camera, deepest_bed, waterline }
 
-const corals = ["#d6798f", "#c8628a", "#dc909f"]
+// These are dusky, so as not to draw the eye from the road.
+const corals = ["#66465f", "#5e405a", "#6e4e66"]
 
 // These are in cells. The crest is measured from the middles of the outermost cells.
 const crest_distance = 0.74
@@ -26,8 +27,9 @@ pub fn draw(brush: Brush) {
   crest = frame(brush.camera, crest_distance, waterline, deepest_bed)
   foot = frame(brush.camera, -0.3, deepest_bed, waterline)
   swell = (brush.seconds * 1.4).sin()
-  brush.line(crest, "#e9fffa60", (0.46 + 0.04 * swell) * scale)
-  brush.fill(crest + foot.reversed(), "#6b3560")
+  brush.line(crest, "#e9fffa28", (0.46 + 0.04 * swell) * scale)
+  brush.fill(crest + foot.reversed(), "#2e2742")
+  brush.line(crest, corals[1], 0.3 * scale)
   for side in 0..4 {
     along = crest[side + 1] - crest[side]
     heads = (along.length() / scale / head_spacing).to_int() else panic("a canvas has a size")

@@ -1,6 +1,7 @@
 // The canvas, the loop that keeps it moving, and aiming with the pointer.
 import browser
 import page
+import ./rules/grid { Place, Point }
 import ./scene/brush { Brush, xy }
 import ./scene/camera { Camera }
 import ./scene/looks { eased }
@@ -15,6 +16,9 @@ const longest_frame_ms = 250.0
 
 // The pointer that's pressed on the sea, and will throw when it's lifted.
 var held_pointer: Int? = none
+
+// Where the pointer last set the aim from, and the cell that it chose.
+var pointed: (Point, Place)? = none
 
 // Whether the map was last drawn with its road running down the screen.
 pub var is_tall = false
@@ -85,7 +89,7 @@ fn fit(canvas: HTMLCanvasElement, pen: CanvasRenderingContext2D) -> (F64, F64) {
 }
 
 // Returns false, and leaves the aim alone, if the pointer isn't on a cell that can be hit.
-fn aim_at(event: PointerEvent) -> Bool {
+fn aim_at(event: PointerEvent, is_click: Bool = false) -> Bool {
   if not (0.0 <= event.x < event.width and 0.0 <= event.y < event.height) { return false }
   camera = Camera(event.width, event.height, relief: @relief)
   (pointer, cells) = (xy(event.x, event.y), session.game.seabed.cells[..])
@@ -95,7 +99,12 @@ fn aim_at(event: PointerEvent) -> Bool {
   if not @shows_heights and volcano.hides(camera, cells, place, pointer) { return false }
   aim = session.aim.toward(place)
   if aim.landing() != place { return false }
+
+  // Rock may have risen under a pointer that's at rest, but its click throws what was foreseen.
+  is_at_rest = is_click and @pointed == some((pointer, session.aim.landing()))
+  if is_at_rest and session.foreseen is not none { return true }
   session.set_aim(aim)
+  @pointed = (pointer, place)
   true
 }
 
@@ -110,13 +119,13 @@ pub action ignore_second_click() {
 fn press(event: PointerEvent) {
   if event.button != 0 or is_extra(event) or ignore_second_click.running { return }
   @held_pointer = event.id
-  _ = aim_at(event)
+  _ = aim_at(event, is_click: true)
 }
 
 fn lift(event: PointerEvent) {
   if @held_pointer != event.id { return }
   @held_pointer = none
-  if aim_at(event) { session.throw() }
+  if aim_at(event, is_click: true) { session.throw() }
 }
 
 fn is_extra(event: PointerEvent) -> Bool { @held_pointer is some(held) and held != event.id }

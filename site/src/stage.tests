@@ -116,3 +116,22 @@ test "neither the marks nor the label hide the goat at home" {
     expect coat.all(at => color_at(tab, at) == goat_white)
   }
 }
+
+test "a pointer that hasn't moved throws what was foreseen, though rock has risen under it" {
+  set_time_limit(120s)
+  has_forecast = each(true, false)
+  tab = open_game()
+  if not has_forecast { tab.press("f") }
+  tab.press("3")
+  point_at(tab, spot(tab, 12, 8, -2))
+  aim = text_of(tab, "#direction, #strength")
+  for _ in 0..2 {
+    tab.pointer_down()
+    tab.pointer_up()
+    tab.press("s")
+    wait(1s)
+  }
+
+  expect text_of(tab, "#reserve") == "130 of 270"
+  expect (text_of(tab, "#direction, #strength") == aim) == has_forecast
+}

@@ -162,3 +162,57 @@ test "the forecast starts on, and stays off after a reload" {
   tab.click("Forecast")
   expect text_of(tab, "#forecast").starts_with("The gap would be")
 }
+
+test "the help explains the forecast, the gap and Skip" {
+  tab = open_game(width: 400, height: 600)
+  tab.click("How to play")
+  for topic in ["Read the forecast.", "Close the gap.", "Skip the wait."] {
+    expect tab.has_text(css("dialog"), topic)
+  }
+}
+
+fn expect_lines_in_view(tab: BrowserTab) {
+  (dock, parts) = (
+    tab.bounding_box(css(".dock")),
+    tab.bounding_boxes(css("#report, #forecast, .lines button, .controls")),
+  )
+  expect parts.size >= 5
+  for at, part in parts {
+    expect part.x >= 0.0 and part.x + part.width <= dock.width
+    expect part.y >= dock.y and part.y + part.height <= dock.y + dock.height
+    expect not parts[..at].any(other => other.overlaps(part))
+  }
+}
+
+test "the lines and their buttons fit, and the map stays put whatever they say" {
+  set_time_limit(240s)
+  (width, height) = each((390, 800), (375, 553), (640, 360), (1081, 700))
+  tab = open_game(width: width, height: height)
+  map = tab.bounding_box(sea)
+  tab.press("3")
+  point_at(tab, spot(tab, 13, 7, -2))
+  expect tab.is_visible("The gap would be 7 cells, with 2/6 broad columns.")
+    and tab.is_visible(levels[0].hint)
+  expect_lines_in_view(tab)
+
+  load(tab, built(levels[0], [(4, 48, :large), (14, 26, :large), (3, 68, :large)]))
+  tab.press("3")
+  for (column, row, depth, start) in [(10, 0, 9, "Last lava!"), (6, 8, 2, "The goat would cross")] {
+    point_at(tab, spot(tab, column, row, -depth))
+    expect text_of(tab, "#forecast").starts_with(start) and tab.bounding_box(sea) == map
+    expect_lines_in_view(tab)
+  }
+
+  // These are the longest reports, without a button and with one.
+  load(
+    tab,
+    built(levels[5], [(30, 16, BlobSize.large)] + List.filled(3, (-20, 100, BlobSize.large))),
+  )
+  point_at(tab, spot(tab, 16, 14, -9))
+  for keys in [["3", "g", "s"], ["3", "l", "s"]] {
+    for key in keys { tab.press(key) }
+    expect text_of(tab, "#report").contains("its limit is 2. The gap is")
+    expect tab.bounding_box(sea) == map
+    expect_lines_in_view(tab)
+  }
+}

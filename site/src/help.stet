@@ -23,6 +23,18 @@ pub view Help(on.close) {
       <b>"Mind the goat. "</b>
       "It needs cool, dry ground all the way to the flag, and steps at most {step_limit} up or down. Get it across in no more throws than par for another star."
     </p>
+    <p>
+      <b>"Read the forecast. "</b>
+      "It shows how things would end if you threw now, and no more. A cell that would gain rock has a ripple if it would stay wet, an outline if it would be dry, and a double outline if it would be a broad column. The eye turns it off and on."
+    </p>
+    <p>
+      <b>"Close the gap. "</b>
+      "When the goat fails, yellow diamonds mark the gap: the wet cells on the way to the flag that would take the least rock to fill, however steep that way is."
+    </p>
+    <p>
+      <b>"Skip the wait. "</b>
+      "Skip, beside the eye, goes straight to where waiting would have ended."
+    </p>
     <shortcuts.Sheet commands={keys.commands}/>
     <footer><button class="primary" on.click={on.close()}>"Back to the sea"</button></footer>
   </Dialog>

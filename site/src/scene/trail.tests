@@ -39,7 +39,7 @@ test "wherever the goat fails, each tag is on the canvas, and clear of the goat,
   (looks, end) = (cells.map(cell => Look(cell)), trek.path[trek.steps()])
 
   // These are the canvases of windows that are 390 by 800, 375 by 553, 640 by 360 and 1280 by 800.
-  for (width, height) in [(390.0, 587.0), (375.0, 340.0), (640.0, 195.0), (1280.0, 685.0)] {
+  for (width, height) in [(390.0, 555.0), (375.0, 308.0), (640.0, 197.0), (1280.0, 685.0)] {
     camera = Camera(width, height)
     heading = Patch { ..camera.canvas(), height: 45 }
     var taken: List<Patch> = [heading, figure.stuck_patch(camera, end, looks[end])]

@@ -132,7 +132,9 @@ pub fn advance(seconds: F64) -> List<Blob> {
   @tick_share += seconds * ticks_per_second
   while @tick_share >= 1.0 {
     @tick_share -= 1.0
-    if @game.verdict() is none { landed += tick() }
+
+    // A tick at rest changes nothing, but would have the forecast worked out again.
+    if not is_at_rest(@game) { landed += tick() }
   }
 
   landed

@@ -4,7 +4,7 @@ import ./cell { Cell }
 import ./game { Game }
 import ./gap { is_gap_of, revealed }
 import ./grid { Place, cell_count }
-import ./road { Road }
+import ./road { Road, after_move, always_ends_as }
 import ./seabed { Seabed }
 
 // What a cell that gains rock would be.
@@ -21,6 +21,13 @@ pub fn Forecast.is_dead_end(self) -> Bool { @ending.reserve == 0 and not @ending
 pub fn foresee(take road: Road, aim: Aim) -> Forecast? {
   spec now = (old road).game
   claim (result is none) == not now.can_throw()
+
+  // The throw ends just as it was foreseen, whenever the goat is sent.
+  claim if result is some(forecast) {
+    after_move(now, :throw(aim.direction, aim.strength, aim.size)) is some(thrown)
+      and always_ends_as(thrown, forecast.ending)
+  }
+
   claim if result is some(Forecast { ending, gains, gap }) {
     ending.stage is :judged(trek)
       and are_gains(gains, now.seabed, ending.seabed)
@@ -30,8 +37,7 @@ pub fn foresee(take road: Road, aim: Aim) -> Forecast? {
   if not road.game.can_throw() { return none }
   present = copy road.game.seabed
   road.make(:throw(aim.direction, aim.strength, aim.size))
-  if road.game.stage is :building { road.make(:call_goat) }
-  road.settle()
+  road.finish()
   ending = road.game
   Forecast { ending, gains: gains_between(present, ending.seabed), gap: revealed(ending) }
 }

@@ -141,6 +141,13 @@ pub fn Game.tick(edit self) -> List<Blob> {
 
   claim if is_no_hotter(@seabed.cells, 0) { @seabed.is_cool() }
 
+  // Whether the goat has been called makes no difference to the lava.
+  claim if (old self).is_still() {
+    @seabed == old @seabed
+  } else {
+    @seabed == move_lava(old @seabed, old @blobs).seabed
+  }
+
   // Each blob flies on until its time is up, and lands where it was thrown.
   claim result == (old @blobs).filter(blob => blob.is_due())
   claim @blobs == (old @blobs)
@@ -162,27 +169,37 @@ pub fn Game.tick(edit self) -> List<Blob> {
     return []
   }
 
+  Moved { seabed, flying, landed } = move_lava(@seabed, @blobs)
+  @seabed = seabed
+  @blobs = flying
+  landed
+}
+
+data Moved { seabed: Seabed, flying: List<Blob>, landed: List<Blob> }
+
+fn move_lava(take seabed: Seabed, blobs: [Blob]) -> Moved {
+  spec all_miss_volcano = every blob in blobs { not (old seabed).cells[blob.landing].is_volcano }
+
   var flying = List<Blob>(), landed = List<Blob>()
-  for at, blob in @blobs {
-    invariant flying.sum(blob => blob.units) + @seabed.units()
-      == @blobs[..at].sum(blob => blob.units) + old @seabed.units()
-    invariant has_landed(landed, old @seabed.cells, @seabed.cells)
-    invariant if landed.is_empty() { identical(@seabed, old @seabed) }
+  for at, blob in blobs {
+    invariant flying.sum(blob => blob.units) + seabed.units()
+      == blobs[..at].sum(blob => blob.units) + old seabed.units()
+    invariant has_landed(landed, old seabed.cells, seabed.cells)
+    invariant if landed.is_empty() { identical(seabed, old seabed) }
 
     // The prover can find this for itself, but slowly.
-    invariant if all_miss_volcano { spares_volcano(old @seabed.cells, @seabed.cells) }
+    invariant if all_miss_volcano { spares_volcano(old seabed.cells, seabed.cells) }
 
     if blob.ticks_flown + 1 < blob.flight_ticks {
       flying.push(Blob { ..blob, ticks_flown: blob.ticks_flown + 1 })
     } else {
-      @seabed.pour(blob.landing, blob.units)
+      seabed.pour(blob.landing, blob.units)
       landed.push(blob)
     }
   }
 
-  @blobs = flying
-  @seabed.tick()
-  landed
+  seabed.tick()
+  Moved { seabed, flying, landed }
 }
 
 fn Game.move_goat(edit self) {

@@ -114,6 +114,28 @@ pub proof fn a_replay_ends_as_the_road_would(road: Road) {
   }
 }
 
+// With no more throws, the map comes to rest as it is in `ending`. And however long the player
+// waits before sending the goat, `ending` is the very game in which it gives its verdict.
+pub spec fn always_ends_as(game: Game, ending: Game) -> Bool {
+  every pause: Size {
+    if waited(game, pause) is some(later) and after_call(later) is some(sent) {
+      (not is_at_rest(later) or later.seabed == ending.seabed) and every ticks: Size {
+        if waited(sent, ticks) is some(end) and is_at_rest(end) { end == ending }
+      }
+    }
+  }
+}
+
+// Sends the goat, if it hasn't been sent, and waits for its verdict.
+pub fn Road.finish(edit self) {
+  claim @game.stage is :judged(_) and always_ends_as(old @game, @game)
+
+  if @game.stage is :building { @make(:call_goat) }
+  spec sent = self
+  @settle()
+  proof the_time_of_the_call_changes_nothing(old @game, sent.game, @pause - sent.pause, @game)
+}
+
 // The game as it is just after the last move, or none if no play could have made these moves.
 spec fn played(level: Level, moves: [TimedMove]) -> Game? {
   last = moves.last() else return at_start(level)
@@ -140,7 +162,12 @@ fn after_tick(take game: Game) -> Game? {
   game
 }
 
-fn after_move(take game: Game, move: Move) -> Game? {
+fn after_call(take game: Game) -> Game? {
+  game.call_goat()
+  game
+}
+
+pub fn after_move(take game: Game, move: Move) -> Game? {
   if not is_allowed(game, move) { return none }
   apply(edit game, move)
   game
@@ -161,4 +188,66 @@ proof fn no_later_move_helps(level: Level, moves: [TimedMove], count: Int) {
   claim played(level, moves) is none
 
   if count < moves.size { no_later_move_helps(level, moves[..moves.size - 1], count) }
+}
+
+proof fn the_time_of_the_call_changes_nothing(game: Game, sent: Game, total: Int, ending: Game) {
+  require after_call(game) == some(sent) and total >= 0
+  require waited(sent, total) == some(ending) and is_at_rest(ending)
+  claim always_ends_as(game, ending)
+
+  prove every pause: Size {
+    if waited(game, pause) is some(later) and after_call(later) is some(sent_later) {
+      pause <= total
+        and waited(sent_later, total - pause) == some(ending)
+        and (not is_at_rest(later) or later.seabed == ending.seabed)
+    }
+  } by {
+    a_call_can_wait(game, sent, min(pause, total))
+    if pause > total {
+      waits_add_up(game, total, pause)
+      waits_add_up(game, total + 1, pause)
+    } else {
+      waits_add_up(sent, pause, total)
+      if waited(sent, pause) is some(midway) { a_still_map_stays(midway, total - pause) }
+    }
+  }
+}
+
+proof fn a_wait_has_one_end(game: Game, one: Int, other: Int) {
+  about waited(game, one), waited(game, other)
+  claim if 0 <= one < other and waited(game, one) is some(end) and is_at_rest(end) {
+    waited(game, other) is none
+  }
+
+  waits_add_up(game, one + 1, other)
+}
+
+// Calling the goat and then waiting is the same as waiting and then calling it.
+proof fn a_call_can_wait(game: Game, sent: Game, ticks: Int) {
+  require after_call(game) == some(sent)
+  claim if waited(game, ticks) is some(later) and waited(sent, ticks) is some(sent_later) {
+    after_call(later) == some(sent_later)
+  }
+
+  if ticks > 0 {
+    a_call_can_wait(game, sent, ticks - 1)
+    if waited(game, ticks - 1) is some(earlier) and waited(sent, ticks - 1) is some(sent_earlier) {
+      a_call_can_wait_a_tick(earlier, sent_earlier)
+    }
+  }
+}
+
+proof fn a_call_can_wait_a_tick(game: Game, sent: Game) {
+  require after_call(game) == some(sent)
+  claim if after_tick(game) returns some(later) and after_tick(sent) returns some(sent_later) {
+    after_call(later) == some(sent_later)
+  }
+}
+
+proof fn a_still_map_stays(game: Game, ticks: Int) {
+  claim if game.is_still() and waited(game, ticks) is some(later) {
+    later.is_still() and later.seabed == game.seabed
+  }
+
+  if ticks > 0 { a_still_map_stays(game, ticks - 1) }
 }

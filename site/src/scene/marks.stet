@@ -47,7 +47,9 @@ pub fn draw_gap(brush: Brush, gap: [Place], looks: [Look]) {
 
 pub fn outline_gap(brush: Brush, gap: [Place], looks: [Look]) {
   width = max(1.3, brush.camera.scale * 0.05)
-  for place in gap { brush.line(diamond(brush.camera, place, looks), gap_ink, width, is_closed: true) }
+  for place in gap {
+    brush.line(diamond(brush.camera, place, looks), gap_ink, width, is_closed: true)
+  }
 }
 
 // These are only outlines, so that none can be taken for rock or lava.

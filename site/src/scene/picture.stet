@@ -76,7 +76,8 @@ pub fn Picture.draw(
       and throws.draw_aim never called
   }
 
-  // The gap is marked in front of the map and the aim, and behind the heights and a goat that failed.
+  // The gap is marked in front of the map and the aim, and behind the heights and a goat that
+  // failed.
   claim marks.draw_gap(gap: gap) called
   claim after marks.draw_gap returned _ {
     Picture.draw_land never called and throws.draw_aim never called

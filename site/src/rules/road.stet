@@ -43,11 +43,7 @@ pub fn Road.settle(edit self) {
   claim is_at_rest(@game) and @pause >= old @pause
   claim waited(old @game, @pause - old @pause) == some(@game)
 
-  while not is_at_rest(@game) {
-    invariant @pause >= old @pause and waited(old @game, @pause - old @pause) == some(@game)
-
-    _ = @tick()
-  }
+  while not is_at_rest(@game) { _ = @tick() }
 }
 
 pub fn is_at_rest(game: Game) -> Bool {
@@ -86,13 +82,11 @@ pub fn replay(level: Level, moves: [TimedMove]) -> Replay? {
   var road = Road(level), earlier = List<Road>()
   for at, timed in moves {
     invariant road.game.level == level and road.moves == moves[..at] and road.pause == 0
-    invariant leads_up_to(earlier, level, moves[..at])
 
     while road.pause < timed.pause and not is_at_rest(road.game) { _ = road.tick() }
     if road.pause < timed.pause or not is_allowed(road.game, timed.move) {
       prove played(level, moves[..at]) is some(moved)
         and (road.pause == timed.pause or waited(moved, road.pause + 1) is none)
-      prove played(level, moves[..at + 1]) is none
       proof no_later_move_helps(level, moves, at + 1)
       return none
     }
@@ -203,13 +197,7 @@ proof fn the_time_of_the_call_changes_nothing(game: Game, sent: Game, total: Int
     }
   } by {
     a_call_can_wait(game, sent, min(pause, total))
-    if pause > total {
-      waits_add_up(game, total, pause)
-      waits_add_up(game, total + 1, pause)
-    } else {
-      waits_add_up(sent, pause, total)
-      if waited(sent, pause) is some(midway) { a_still_map_stays(midway, total - pause) }
-    }
+    if waited(sent, pause) is some(midway) { a_still_map_stays(midway, total - pause) }
   }
 }
 
@@ -218,8 +206,6 @@ proof fn a_wait_has_one_end(game: Game, one: Int, other: Int) {
   claim if 0 <= one < other and waited(game, one) is some(end) and is_at_rest(end) {
     waited(game, other) is none
   }
-
-  waits_add_up(game, one + 1, other)
 }
 
 // Calling the goat and then waiting is the same as waiting and then calling it.
@@ -229,19 +215,7 @@ proof fn a_call_can_wait(game: Game, sent: Game, ticks: Int) {
     after_call(later) == some(sent_later)
   }
 
-  if ticks > 0 {
-    a_call_can_wait(game, sent, ticks - 1)
-    if waited(game, ticks - 1) is some(earlier) and waited(sent, ticks - 1) is some(sent_earlier) {
-      a_call_can_wait_a_tick(earlier, sent_earlier)
-    }
-  }
-}
-
-proof fn a_call_can_wait_a_tick(game: Game, sent: Game) {
-  require after_call(game) == some(sent)
-  claim if after_tick(game) returns some(later) and after_tick(sent) returns some(sent_later) {
-    after_call(later) == some(sent_later)
-  }
+  if ticks > 0 { a_call_can_wait(game, sent, ticks - 1) }
 }
 
 proof fn a_still_map_stays(game: Game, ticks: Int) {

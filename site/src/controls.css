@@ -87,8 +87,11 @@
 @media (max-height: 500px) {
   .sliders { display: none }
   .sizes button, .actions button { min-height: 2rem; padding-block: 0 }
-  .sizes small { display: inline; margin-left: 0.35rem }
   .tank { height: 0.6rem; margin-top: 0.1rem }
+}
+
+@media (max-height: 500px) and (min-width: 480px) and (max-width: 780px) {
+  .sizes small { display: inline; margin-left: 0.35rem }
 }
 
 /* On a tall canvas the volcano faces the player, so its right is on the left. */

@@ -41,8 +41,9 @@ test "at any width, every control fits in its own box" {
   tab = open_game()
   tab.type("Direction", "90")
   tab.type("Strength", "100")
-  for width in [320, 340, 360, 375, 641, 781, 1181] {
-    tab.resize(width, 640)
+  height = each(640, 400)
+  for width in [320, 340, 360, 375, 480, 641, 781, 1181] {
+    tab.resize(width, height)
     expect not tab.overflows_horizontally(css("html, .controls :is(div, label, button, .caption)"))
   }
 }

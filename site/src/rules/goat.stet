@@ -1,4 +1,5 @@
 // The goat's try at the crossing.
+import ./climb { gentlest_path }
 import ./footing { can_reach, is_chain, is_cool_and_dry, is_footing, step_limit }
 import ./grid { Place, are_adjacent, cell_count, center, neighbors }
 import ./seabed { Seabed }
@@ -78,7 +79,7 @@ pub fn try_crossing(seabed: Seabed, start: Place, goal: Place) -> Trek {
   }
 
   if distances[goal] is not none {
-    return Trek { path: survey.path_to(seabed, distances, start, goal), has_crossed: true }
+    return Trek { path: gentlest_path(seabed, distances, start, goal), has_crossed: true }
   }
 
   end = closest_reached(distances, goal) else return Trek { path: [start], has_crossed: false }

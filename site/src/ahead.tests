@@ -48,7 +48,7 @@ test "a win that's foretold earns nothing until it's thrown, and Skip takes the 
   tab.click("Lob")
   tab.click("Send the goat")
   tab.click("Skip")
-  expect text_of(tab, "#report") == "The goat crossed in 17 steps!"
+  expect text_of(tab, "#report") == "The goat crossed in 17 steps, with a climb of 5!"
   expect tab.count(css(".goals .lit")) == 3 and tab.is_disabled("Skip")
   expect text_of(tab, "#forecast") == ""
   tab.click("Start over")
@@ -163,10 +163,10 @@ test "the forecast starts on, and stays off after a reload" {
   expect text_of(tab, "#forecast").starts_with("The gap would be")
 }
 
-test "the help explains the forecast, the gap and Skip" {
+test "the help explains the climb, the forecast, the gap and Skip" {
   tab = open_game(width: 400, height: 600)
   tab.click("How to play")
-  for topic in ["Read the forecast.", "Close the gap.", "Skip the wait."] {
+  for topic in ["The climb is the sum", "Read the forecast.", "Close the gap.", "Skip the wait."] {
     expect tab.has_text(css("dialog"), topic)
   }
 }

@@ -24,6 +24,10 @@ pub view Help(on.close) {
       "It needs cool, dry ground all the way to the flag, and steps at most {step_limit} up or down. Get it across in no more throws than par for another star."
     </p>
     <p>
+      <b>"Spare its legs. "</b>
+      "The climb is the sum of the rises of the goat's upward steps, and of the shortest ways across, it takes the one that climbs least."
+    </p>
+    <p>
       <b>"Read the forecast. "</b>
       "It shows how things would end if you threw now, and no more. A cell that would gain rock has a ripple if it would stay wet, an outline if it would be dry, and a double outline if it would be a broad column. The eye turns it off and on."
     </p>

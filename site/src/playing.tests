@@ -10,6 +10,7 @@ import ./scene/camera { Camera }
 
 pub const sea = css("canvas")
 pub const goat_white = TestColor { r: 255, g: 250, b: 240, a: 255 }
+pub const footprint_gold = TestColor { r: 255, g: 215, b: 94, a: 255 }
 pub const gap_ink = TestColor { r: 26, g: 16, b: 51, a: 255 }
 
 // The directions and strengths of three Whoppers, which make a road to the foot of White Cliffs.

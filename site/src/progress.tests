@@ -42,7 +42,7 @@ test "a road is finished over several reloads, one of them with a blob in the ai
   tab.click("Send the goat")
   wait(6s)
   for _ in 0..2 {
-    expect text_of(tab, "#report") == "The goat crossed in 17 steps!"
+    expect text_of(tab, "#report") == "The goat crossed in 17 steps, with a climb of 5!"
     expect figures(tab) == "4 throws, par 5|6/6 broad columns|50 of 270"
     expect tab.count(css(".goals .lit")) == 3
     tab.reload()
@@ -128,7 +128,7 @@ test "a goat that was on its way earns its stars, whichever crossing the page op
 
   tab.reload()
   if leaves { choose_crossing(tab, "The Shallows") }
-  expect text_of(tab, "#report") == "The goat crossed in 17 steps!"
+  expect text_of(tab, "#report") == "The goat crossed in 17 steps, with a climb of 5!"
   tab.click("Start over")
   tab.reload()
   tab.click("Crossings")

@@ -1,14 +1,12 @@
 import random
-import test_tabs { TestColor, wait }
+import test_tabs { wait }
 import ./playing {
-  bridge_the_shallows, choose_crossing, click_at, color_at, goat_white, lob, open_game, spot,
-  text_of,
+  bridge_the_shallows, choose_crossing, click_at, color_at, footprint_gold, goat_white, lob,
+  open_game, spot, text_of,
 }
 import ./rules/grid { Point }
 
 with test_tabs
-
-const footprint_gold = TestColor { r: 255, g: 215, b: 94, a: 255 }
 
 // From the goat's feet to the middle of its body.
 const flank = Point { y: -16.0 }
@@ -24,7 +22,8 @@ test "the goat waits for a finished road to cool, and then crosses it" {
   expect text_of(tab, "#report") == "The goat is trying the crossing…"
   click_at(tab, spot(tab, 12, 12, -4))
   wait(5s)
-  expect text_of(tab, "#report, #reserve") == "The goat crossed in 17 steps!|50 of 270"
+  expect text_of(tab, "#report, #reserve")
+    == "The goat crossed in 17 steps, with a climb of 5!|50 of 270"
 }
 
 test "a goat that's sent too early walks to the shore, and comes home at the next throw" {

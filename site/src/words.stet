@@ -1,6 +1,7 @@
 // How the page puts the state of the game into words.
 import ./rules/aim { Direction }
 import ./rules/cell { Cell }
+import ./rules/climb { climb_along }
 import ./rules/footing { step_limit }
 import ./rules/forecast { Forecast }
 import ./rules/game { Game }
@@ -35,8 +36,10 @@ pub fn report(game: Game, gap_size: Int) -> Text {
     :building => "The goat sets out when the lava runs out. If the road looks ready, send it now."
     :cooling => "The goat is waiting for the rock to cool…"
     :walking(_, _) => "The goat is trying the crossing…"
-    :judged(trek) if trek.has_crossed =>
-      "The goat crossed in {trek.steps().with_noun("step", "steps")}!"
+    :judged(trek) if trek.has_crossed => {
+      steps = trek.steps().with_noun("step", "steps")
+      "The goat crossed in {steps}, with a climb of {climb_along(game.seabed, trek.path)}!"
+    }
     :judged(trek) if game.reserve > 0 =>
       "{obstacle(trek, gap_size)} Lob more lava to mend the road."
     :judged(trek) => "{obstacle(trek, gap_size)} The lava has run out."

@@ -1,7 +1,7 @@
 // How the page puts the state of the game into words.
 import ./rules/aim { Direction }
 import ./rules/cell { Cell }
-import ./rules/climb { climb_along }
+import ./rules/climb { climb_along, climb_of }
 import ./rules/footing { step_limit }
 import ./rules/forecast { Forecast }
 import ./rules/game { Game }
@@ -31,6 +31,11 @@ pub fn goal(star: Star, game: Game) -> Text {
 }
 
 pub fn report(game: Game, gap_size: Int) -> Text {
+  // The climb that's reported is that of the path that the goat walked.
+  claim if game.stage is :judged(trek) and trek.has_crossed {
+    result.ends_with(", with a climb of {climb_of(game.seabed, trek.path)}!")
+  }
+
   match game.stage {
     :building if game.throws < 2 => game.level.hint
     :building => "The goat sets out when the lava runs out. If the road looks ready, send it now."

@@ -4,7 +4,6 @@ import ./fixtures { built, flat, middle, rough }
 import ./goat { Trek, try_crossing }
 import ./levels { levels }
 import ./stars { earned }
-import ./survey
 
 fn climb_over(heights: [Int]) -> Int {
   var cells = flat(-3)

@@ -1,5 +1,5 @@
 // The goat's try at the crossing.
-import ./climb { gentlest_path }
+import ./climb { gentlest_path, is_gentlest }
 import ./footing { can_reach, is_chain, is_cool_and_dry, is_footing, step_limit }
 import ./grid { Place, are_adjacent, cell_count, center, neighbors }
 import ./seabed { Seabed }
@@ -14,15 +14,18 @@ pub data Trek { path: List<Place>, has_crossed: Bool, steep_steps: List<SteepSte
 
 pub fn Trek.steps(self) -> Int { @path.size - 1 }
 
-// The goat crosses whenever there's a chain, and no chain is shorter than its path. Even when it
-// can't cross, it never steps into the sea, onto hot rock or off a cliff.
+// The goat crosses whenever there's a chain, no chain is shorter than its path, and none that's as
+// short climbs less. Even when it can't cross, it never steps into the sea, onto hot rock or off a
+// cliff.
 pub spec fn is_best_try(seabed: Seabed, trek: Trek, start: Place, goal: Place) -> Bool {
   is_shortest = every chain: List<Place> {
     if is_chain(seabed, chain, start, goal) { trek.has_crossed and trek.path.size <= chain.size }
   }
 
   if trek.has_crossed {
-    return is_shortest and is_chain(seabed, trek.path, start, goal)
+    return is_shortest
+      and is_chain(seabed, trek.path, start, goal)
+      and is_gentlest(seabed, trek.path, start, goal)
   }
 
   end = trek.path.last() else return false

@@ -77,7 +77,6 @@ pub fn gentlest_path(seabed: Seabed, distances: [Int?], start: Place, end: Place
     invariant has_paths(seabed, distances, paths, start, ring)
 
     for to in 0..cell_count {
-      invariant has_paths(seabed, distances, paths, start, ring)
       invariant every done in 0..to {
         if distances[done] == some(ring + 1) {
           paths[done].size == ring + 2 and is_gentlest(seabed, paths[done], start, done)
@@ -148,7 +147,6 @@ proof fn best_approach_is_gentlest(
   require is_best_approach(seabed, distances, paths, best, to, ring)
   claim is_gentlest(seabed, paths[best] + [to], start, to)
 
-  prove is_chain(seabed, paths[best] + [to], start, to)
   prove every chain: List<Place> {
     if is_chain(seabed, chain, start, to) and chain.size == ring + 2 {
       climb_of(seabed, paths[best] + [to]) <= climb_of(seabed, chain)

@@ -1,5 +1,5 @@
 import test_tabs { BrowserTab, css, wait }
-import ./playing { open_game, spot, text_of }
+import ./playing { aim_of, open_game, spot, text_of }
 import ./rules/grid { Point, columns }
 
 with test_tabs
@@ -85,12 +85,6 @@ test "the arrow keys turn with the map" {
   expect text_of(tab, "#direction, #strength") == "24° right|18%"
   tab.press("left")
   expect text_of(tab, "#direction, #strength") == "24° right|16%"
-}
-
-fn aim_of(tab: BrowserTab) -> Aim {
-  direction = tab.value("Direction").to_int() else panic("a slider has a number")
-  strength = tab.value("Strength").to_int() else panic("a slider has a number")
-  Aim { direction, strength }
 }
 
 fn spot_of(tab: BrowserTab, aim: Aim) -> Point {

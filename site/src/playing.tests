@@ -54,6 +54,12 @@ pub fn lob(tab: BrowserTab, column: Int, row: Int, size: BlobSize) {
   lob_by_aim(tab, aim.direction, aim.strength, size)
 }
 
+pub fn aim_of(tab: BrowserTab) -> Aim {
+  direction = tab.value("Direction").to_int() else panic("a slider has a number")
+  strength = tab.value("Strength").to_int() else panic("a slider has a number")
+  Aim { direction, strength }
+}
+
 pub fn set_aim(tab: BrowserTab, direction: Int, strength: Int, size: BlobSize) {
   tab.type("Direction", "{direction}")
   tab.type("Strength", "{strength}")

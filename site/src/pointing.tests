@@ -1,6 +1,12 @@
 // Tests of where a mouse or a finger sends a blob.
-import test_tabs { wait }
-import ./playing { choose_crossing, open_game, sea, text_of }
+import test_tabs { BrowserTab, wait }
+import ./playing { aim_of, choose_crossing, click_at, open_game, point_at, sea, text_of }
+import ./rules/aim { Aim }
+import ./rules/gap { revealed }
+import ./rules/grid { Point, center }
+import ./rules/levels { levels }
+import ./rules/road { Road }
+import ./scene/camera { Camera }
 
 with test_tabs
 
@@ -17,4 +23,68 @@ test "a tap on a diamond in front of a cliff fills that diamond's cell" {
   for key in ["s", "g", "s"] { tab.press(key) }
   expect text_of(tab, "#target") == "Target: 2 high, broad"
   expect text_of(tab, "#report").contains("The gap is 9 cells.")
+}
+
+test "on every crossing, with the ruler on or off, the middle of each diamond aims at its own cell" {
+  set_time_limit(240s)
+  (width, height) = each((390, 800), (1280, 800))
+  tab = open_game(width: width, height: height)
+  box = tab.bounding_box(sea)
+  for level in levels {
+    var road = Road(level)
+    road.finish()
+    choose_crossing(tab, level.name)
+    for key in ["g", "s"] { tab.press(key) }
+    for relief in [1.0, 0.15] {
+      camera = Camera(box.width, box.height, relief: relief)
+      for place in revealed(road.game) {
+        point_at(tab, camera.project(center(place), F64(road.game.seabed.cells[place].height())))
+        expect aim_of(tab).landing() == place
+      }
+
+      tab.press("h")
+    }
+  }
+}
+
+fn aim_from(tab: BrowserTab, x: F64, y: F64) -> (Int, Int) {
+  tab.point_at(sea, x, y)
+  aim = aim_of(tab)
+  (aim.direction, aim.strength)
+}
+
+test "a cliff gives way to a diamond only where and while that's shown" {
+  set_time_limit(120s)
+  tab = open_game(width: 390, height: 800)
+  choose_crossing(tab, "Giant's Stair")
+  expect aim_from(tab, 195.0, 458.0) == (3, 83)
+  for key in ["g", "s"] { tab.press(key) }
+  expect aim_from(tab, 195.0, 442.0) == (3, 68)
+  expect aim_from(tab, 195.0, 407.0) == (4, 58)
+  expect aim_from(tab, 148.0, 313.0) == (19, 30)
+  expect aim_from(tab, 219.0, 470.0) == (0, 90)
+  tab.press("z")
+  expect aim_from(tab, 195.0, 458.0) == (3, 83)
+}
+
+test "a diamond that appears under a mouse or a finger gets its throw, as the forecast says" {
+  set_time_limit(180s)
+  (is_finger, has_forecast) = each((false, true), (false, false), (true, true))
+  tab = open_game(width: 390, height: 800)
+  if not has_forecast { tab.press("f") }
+  choose_crossing(tab, "Giant's Stair")
+  wait(1s)
+  if is_finger { tab.finger_down(sea, 195.0, 458.0) } else { tab.point_at(sea, 195.0, 458.0) }
+  for key in ["g", "s"] { tab.press(key) }
+  wait(250ms)
+  expect text_of(tab, "#target, #strength") == "Target: 2 deep|73%"
+  if is_finger {
+    tab.finger_up()
+  } else {
+    tab.pointer_down()
+    tab.pointer_up()
+  }
+
+  tab.press("s")
+  expect text_of(tab, "#target, #strength") == "Target: 2 high, broad|73%"
 }

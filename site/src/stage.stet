@@ -5,6 +5,7 @@ import ./rules/grid { Place, Point }
 import ./scene/brush { Brush, xy }
 import ./scene/camera { Camera }
 import ./scene/looks { eased }
+import ./scene/marks
 import ./scene/patch { Patch }
 import ./scene/picture { Picture }
 import ./scene/volcano
@@ -17,8 +18,11 @@ const longest_frame_ms = 250.0
 // The pointer that's pressed on the sea, and will throw when it's lifted.
 var held_pointer: Int? = none
 
-// Where the pointer last set the aim from, and the cell that it chose.
+// Where the pointer last was, and the cell that was then aimed at.
 var pointed: (Point, Place)? = none
+
+// Whether a mouse is over the canvas, or a finger is on it.
+var has_pointer = false
 
 // Whether the map was last drawn with its road running down the screen.
 pub var is_tall = false
@@ -46,6 +50,7 @@ fn animate(canvas: HTMLCanvasElement) {
     picture.advance(session.game, landed, seconds)
     shown_relief += (@relief - shown_relief) * eased(9.0, seconds)
     (width, height) = fit(canvas, pen)
+    follow_diamond(Camera(width, height, relief: @relief))
     camera = Camera(width, height, relief: shown_relief)
     @is_tall = camera.is_tall
     brush = Brush { pen, camera, seconds: scenery_seconds(now) }
@@ -88,24 +93,50 @@ fn fit(canvas: HTMLCanvasElement, pen: CanvasRenderingContext2D) -> (F64, F64) {
   (width, height)
 }
 
-// Returns false, and leaves the aim alone, if the pointer isn't on a cell that can be hit.
-fn aim_at(event: PointerEvent, is_click: Bool = false) -> Bool {
-  if not (0.0 <= event.x < event.width and 0.0 <= event.y < event.height) { return false }
-  camera = Camera(event.width, event.height, relief: @relief)
-  (pointer, cells) = (xy(event.x, event.y), session.game.seabed.cells[..])
-  place = camera.place_under(pointer, cells) else return false
+fn diamond_under(camera: Camera, pointer: Point) -> Place? {
+  marks.diamond_under(camera, pointer, session.gap_cells, session.game.seabed.cells)
+}
+
+fn ground_under(camera: Camera, pointer: Point) -> Place? {
+  cells = session.game.seabed.cells[..]
+  place = try camera.place_under(pointer, cells)
 
   // The volcano fades while the heights are shown, and can then be aimed through.
-  if not @shows_heights and volcano.hides(camera, cells, place, pointer) { return false }
-  aim = session.aim.toward(place)
-  if aim.landing() != place { return false }
+  if not @shows_heights and volcano.hides(camera, cells, place, pointer) { none } else { place }
+}
+
+fn can_hit(place: Place) -> Bool { session.aim.toward(place).landing() == place }
+
+fn aim_from(pointer: Point, place: Place) {
+  session.set_aim(session.aim.toward(place))
+  @pointed = (pointer, place)
+}
+
+// Returns false, and leaves the aim alone, if the pointer isn't on a cell that can be hit.
+fn aim_at(event: PointerEvent, is_click: Bool = false) -> Bool {
+  pointer = xy(event.x, event.y)
+  is_at_rest = is_click and @pointed == some((pointer, session.aim.landing()))
+  @pointed = (pointer, session.aim.landing())
+  if not (0.0 <= event.x < event.width and 0.0 <= event.y < event.height) { return false }
+  camera = Camera(event.width, event.height, relief: @relief)
+  diamond = diamond_under(camera, pointer)
+  place = diamond else ground_under(camera, pointer) else return false
+  if not can_hit(place) { return false }
 
   // Rock may have risen under a pointer that's at rest, but its click throws what was foreseen.
-  is_at_rest = is_click and @pointed == some((pointer, session.aim.landing()))
-  if is_at_rest and session.foreseen is not none { return true }
-  session.set_aim(aim)
-  @pointed = (pointer, place)
+  if is_at_rest and session.foreseen is not none and diamond is none { return true }
+  aim_from(pointer, place)
   true
+}
+
+// A diamond that appears under a resting pointer takes the aim at once, so that the forecast is of
+// the throw that a click would make.
+fn follow_diamond(camera: Camera) {
+  (pointer, aimed_at) = @pointed else return
+  place = diamond_under(camera, pointer) else return
+  if @has_pointer and aimed_at == session.aim.landing() and place != aimed_at and can_hit(place) {
+    aim_from(pointer, place)
+  }
 }
 
 // A dialog closes at the first half of a double click, which leaves the second half to the sea. The
@@ -138,6 +169,8 @@ pub view Sea() {
     aria-label="The sea between the volcano and the next island"
     class.aiming={session.game.can_throw()}
     on.mount={await animate(element)}
+    on.pointerenter={@has_pointer = true}
+    on.pointerleave={@has_pointer = false}
     on.pointerdown={press(event)}
     on.pointermove={if not is_extra(event) { _ = aim_at(event) }}
     on.pointerup={lift(event)}

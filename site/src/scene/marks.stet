@@ -1,5 +1,6 @@
 // Marks that lie flat on the cells, in front of the map, so that no cliff hides one.
 import math { pi }
+import ../rules/cell { Cell }
 import ../rules/forecast { Fate, Gain }
 import ../rules/grid { Place, Point, center }
 import ./brush { Brush, xy }
@@ -10,6 +11,9 @@ import ./patch { Patch }
 // This sets a pale mark off from sand, shallows and lava.
 const shade = "#0c1a2eb0"
 const gap_ink = "#ffee33"
+
+// From a diamond's middle to each of its corners, in cells.
+const diamond_reach = 0.3
 
 table ink_of(fate: Fate) -> Str {
   :wet   => "#8ff3ff"
@@ -36,7 +40,26 @@ pub fn patch_of(camera: Camera, place: Place, looks: [Look]) -> Patch {
 
 fn diamond(camera: Camera, place: Place, looks: [Look]) -> List<Point> {
   top = top_of(camera, place, looks)
-  List.filled_by(4, at => top + camera.offset(Point.at_angle(pi * F64(at) / 2.0) * 0.3))
+  List.filled_by(4, at => top + camera.offset(Point.at_angle(pi * F64(at) / 2.0) * diamond_reach))
+}
+
+fn outline_width(camera: Camera) -> F64 { max(1.3, camera.scale * 0.05) }
+
+// The cell whose diamond, with its outline, is at a point on the screen. Where diamonds overlap,
+// it's the one with the nearest middle.
+pub fn diamond_under(camera: Camera, pointer: Point, gap: [Place], cells: [Cell]) -> Place? {
+  nearest = gap
+    .map(place => (place, pointer - camera.project(center(place), Look(cells[place]).height)))
+    .filter(((_, from_middle)) => is_on_diamond(camera, from_middle))
+    .min_by(((_, from_middle)) => from_middle.length())
+  nearest.map(((place, _)) => place)
+}
+
+fn is_on_diamond(camera: Camera, from_middle: Point) -> Bool {
+  (across, down) = (from_middle.x.abs(), from_middle.y.abs())
+  past_side =
+    (down + (across - diamond_reach * camera.scale) * camera.slant) / camera.slant.hypot(1.0)
+  past_side <= outline_width(camera) / 2.0
 }
 
 // A diamond is dark inside, so that a height can be read on it.
@@ -46,7 +69,7 @@ pub fn draw_gap(brush: Brush, gap: [Place], looks: [Look]) {
 }
 
 pub fn outline_gap(brush: Brush, gap: [Place], looks: [Look]) {
-  width = max(1.3, brush.camera.scale * 0.05)
+  width = outline_width(brush.camera)
   for place in gap {
     brush.line(diamond(brush.camera, place, looks), gap_ink, width, is_closed: true)
   }

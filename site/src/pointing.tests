@@ -1,7 +1,8 @@
 // Tests of where a mouse or a finger sends a blob.
-import test_tabs { BrowserTab, wait }
-import ./playing { aim_of, choose_crossing, click_at, open_game, point_at, sea, text_of }
+import test_tabs { BrowserTab, css, wait }
+import ./playing { aim_of, choose_crossing, load, open_game, point_at, sea, text_of }
 import ./rules/aim { Aim }
+import ./rules/fixtures { built }
 import ./rules/gap { revealed }
 import ./rules/grid { Point, center }
 import ./rules/levels { levels }
@@ -67,6 +68,11 @@ test "a cliff gives way to a diamond only where and while that's shown" {
   expect aim_from(tab, 195.0, 458.0) == (3, 83)
 }
 
+fn click_in_place(tab: BrowserTab) {
+  tab.pointer_down()
+  tab.pointer_up()
+}
+
 test "a diamond that appears under a mouse or a finger gets its throw, as the forecast says" {
   set_time_limit(180s)
   (is_finger, has_forecast) = each((false, true), (false, false), (true, true))
@@ -78,13 +84,41 @@ test "a diamond that appears under a mouse or a finger gets its throw, as the fo
   for key in ["g", "s"] { tab.press(key) }
   wait(250ms)
   expect text_of(tab, "#target, #strength") == "Target: 2 deep|73%"
-  if is_finger {
-    tab.finger_up()
-  } else {
-    tab.pointer_down()
-    tab.pointer_up()
-  }
+  if is_finger { tab.finger_up() } else { click_in_place(tab) }
 
   tab.press("s")
   expect text_of(tab, "#target, #strength") == "Target: 2 high, broad|73%"
+}
+
+// One Whopper from a win in The Shallows, with the pointer at (0, 55) and the aim at (0, 59).
+fn nudge_the_last_throw(tab: BrowserTab) {
+  load(tab, built(levels[0], [(4, 48, :large), (12, 31, :large), (23, 12, :large)]))
+  tab.press("3")
+  expect aim_from(tab, 840.0, 370.0) == (0, 55)
+  for _ in 0..2 { tab.press("right") }
+  expect text_of(tab, "#forecast")
+    == "The goat would cross in 17 steps for 3 stars, with 8/6 broad columns."
+}
+
+test "after the arrow keys, a click throws where they aimed, with the forecast on or off" {
+  set_time_limit(120s)
+  tab = open_game(width: 1280, height: 800)
+  nudge_the_last_throw(tab)
+  if each(false, true) { tab.press("f") }
+  click_in_place(tab)
+  tab.press("s")
+  expect text_of(tab, "#report") == "The goat crossed in 17 steps, with a climb of 1!"
+  expect tab.count(css(".goals .lit")) == 3
+}
+
+test "after the arrow keys, moving the pointer aims by the pointer again" {
+  set_time_limit(120s)
+  tab = open_game(width: 1280, height: 800)
+  nudge_the_last_throw(tab)
+  expect aim_from(tab, 845.0, 370.0) == (0, 55)
+  click_in_place(tab)
+  tab.press("s")
+  expect text_of(tab, "#report") == "The goat crossed in 17 steps, with a climb of 3!"
+  expect tab.count(css(".goals .lit")) == 2
+  expect text_of(tab, ".goals li:last-child") == "5/6 broad columns"
 }

@@ -1,12 +1,14 @@
 // Tests of where a mouse or a finger sends a blob.
+import json
+import random
 import test_tabs { BrowserTab, css, wait }
-import ./playing { aim_of, choose_crossing, load, open_game, point_at, sea, text_of }
+import ./playing { aim_of, choose_crossing, load, open_game, point_at, sea, spot, text_of }
 import ./rules/aim { Aim }
 import ./rules/fixtures { built }
 import ./rules/gap { revealed }
 import ./rules/grid { Point, center }
 import ./rules/levels { levels }
-import ./rules/road { Road }
+import ./rules/road { Move, Road, TimedMove }
 import ./scene/camera { Camera }
 
 with test_tabs
@@ -121,4 +123,80 @@ test "after the arrow keys, moving the pointer aims by the pointer again" {
   expect text_of(tab, "#report") == "The goat crossed in 17 steps, with a climb of 3!"
   expect tab.count(css(".goals .lit")) == 2
   expect text_of(tab, ".goals li:last-child") == "5/6 broad columns"
+}
+
+fn last_move(tab: BrowserTab) -> Move? {
+  saved = try tab.stored(:local, "causeway-road/{text_of(tab, "#level")}")
+  json.try_decode<List<TimedMove>>(saved)?.last()?.move
+}
+
+test "whatever is done while the mouse rests, its click throws the aim that's shown" {
+  set_time_limit(240s)
+  has_forecast = each(true, false)
+  var rng = random.new(1)
+  tab = open_game(width: 400, height: 600)
+  load(tab, Road(levels[6]))
+  tab.press("1")
+  if not has_forecast { tab.press("f") }
+  for _ in 0..12 {
+    point_at(tab, spot(tab, 8 + rng.below(12), 4 + rng.below(6), 0))
+    for _ in 0..3 {
+      match rng.below(5) {
+        0 => tab.press_in("Lob", ["up", "down", "left", "right"][rng.below(4)])
+        1 => tab.press_in(["Direction", "Strength"][rng.below(2)], "pageup")
+        2 => for key in ["g", "s"] { tab.press(key) }
+        3 => tab.press(["h", "z", "s"][rng.below(3)])
+        else => {
+          touched = spot(tab, 8 + rng.below(12), 11, 0)
+          tab.finger_down(sea, touched.x, touched.y)
+          tab.finger_up()
+        }
+      }
+    }
+
+    // With the forecast off, only the keys and the sliders overrule the mouse.
+    if not has_forecast { tab.press_in("Lob", ["up", "down", "left"][rng.below(3)]) }
+    wait(250ms)
+    (shown, lava) = (aim_of(tab), text_of(tab, "#reserve"))
+    click_in_place(tab)
+    expect text_of(tab, "#reserve") != lava
+    expect last_move(tab) == some(Move.throw(shown.direction, shown.strength, :small))
+  }
+}
+
+test "a finger heeds neither the keys nor the sliders, even on the spot of its last tap" {
+  set_time_limit(120s)
+  tab = open_game()
+  bed = spot(tab, 12, 8, -2)
+  for (control, key) in [("Lob", "1"), ("Lob", "right"), ("Direction", "left")] {
+    tab.press_in(control, key)
+    tab.finger_down(sea, bed.x, bed.y)
+    tab.finger_up()
+    expect last_move(tab) == some(Move.throw(10, 41, :small))
+    tab.press("z")
+  }
+}
+
+test "after the arrow keys, a click on the volcano or the sky still throws nothing" {
+  set_time_limit(120s)
+  tab = open_game()
+  for at in [spot(tab, 2, 6, 2) + Point { x: 5.0, y: -37.0 }, Point { x: 550.0, y: 100.0 }] {
+    point_at(tab, at)
+    tab.press("right")
+    click_in_place(tab)
+  }
+
+  expect text_of(tab, "#reserve") == "270 of 270"
+}
+
+test "the keys can nudge the aim off a diamond that the mouse rests on" {
+  set_time_limit(120s)
+  tab = open_game(width: 390, height: 800)
+  choose_crossing(tab, "Giant's Stair")
+  for key in ["g", "s"] { tab.press(key) }
+  expect aim_from(tab, 195.0, 458.0) == (3, 73)
+  for _ in 0..3 { tab.press("up") }
+  wait(1s)
+  click_in_place(tab)
+  expect last_move(tab) == some(Move.throw(3, 67, :medium))
 }

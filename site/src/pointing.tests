@@ -107,6 +107,9 @@ test "after the arrow keys, a click throws where they aimed, with the forecast o
   tab = open_game(width: 1280, height: 800)
   nudge_the_last_throw(tab)
   if each(false, true) { tab.press("f") }
+
+  // A move that goes nowhere changes nothing.
+  expect aim_from(tab, 840.0, 370.0) == (0, 59)
   click_in_place(tab)
   tab.press("s")
   expect text_of(tab, "#report") == "The goat crossed in 17 steps, with a climb of 1!"
@@ -199,4 +202,13 @@ test "the keys can nudge the aim off a diamond that the mouse rests on" {
   wait(1s)
   click_in_place(tab)
   expect last_move(tab) == some(Move.throw(3, 67, :medium))
+}
+
+test "a mouse that a dialog has left over the sea throws what's foreseen" {
+  set_time_limit(120s)
+  tab = open_game()
+  choose_crossing(tab, "The Trench")
+  wait(1s)
+  click_in_place(tab)
+  expect last_move(tab) == some(Move.throw(20, 16, :medium))
 }

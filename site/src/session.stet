@@ -5,6 +5,7 @@ import ./rules/aim { Aim, BlobSize }
 import ./rules/forecast { foresee }
 import ./rules/game { Blob, ticks_per_hop }
 import ./rules/gap { revealed }
+import ./rules/grid { Place }
 import ./rules/level { Level }
 import ./rules/levels { levels }
 import ./rules/road { Move, Road, is_at_rest, replay }
@@ -24,6 +25,9 @@ pub live game = @road.game
 pub live gap_cells = revealed(@game)
 pub var aim = Aim { direction: 20, strength: 16 }
 pub live foreseen = if progress.shows_forecast { foresee(@road, @aim) } else { none }
+
+// Whether the keys or the sliders have moved the aim since a pointer did.
+pub var is_steered = false
 
 // How much of the time to the next tick has passed, from 0 to 1.
 pub var tick_share = 0.0
@@ -82,7 +86,15 @@ pub fn open(level: Level) {
   resume(@set_aside.swap_remove(level.name) else restored(level))
 }
 
-pub fn set_aim(aim: Aim) { @aim = aim }
+pub fn set_aim(aim: Aim) {
+  if aim.direction != @aim.direction or aim.strength != @aim.strength { @is_steered = true }
+  @aim = aim
+}
+
+pub fn point_at(place: Place) {
+  @aim = @aim.toward(place)
+  @is_steered = false
+}
 
 pub fn throw() {
   if not @game.can_throw() { return }

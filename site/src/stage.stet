@@ -18,11 +18,14 @@ const longest_frame_ms = 250.0
 // The pointer that's pressed on the sea, and will throw when it's lifted.
 var held_pointer: Int? = none
 
-// Where the pointer last was, and the cell that was then aimed at.
-var pointed: (Point, Place)? = none
+// Where a pointer last set the aim from.
+var pointed: Point? = none
 
-// Whether a mouse is over the canvas, or a finger is on it.
-var has_pointer = false
+// Where the mouse or the finger that's over the canvas is.
+var hovering: Point? = none
+
+// Where in the window the mouse last moved to, since it came over the canvas.
+var moved_to: Point? = none
 
 // Whether the map was last drawn with its road running down the screen.
 pub var is_tall = false
@@ -108,35 +111,63 @@ fn ground_under(camera: Camera, pointer: Point) -> Place? {
 fn can_hit(place: Place) -> Bool { session.aim.toward(place).landing() == place }
 
 fn aim_from(pointer: Point, place: Place) {
-  session.set_aim(session.aim.toward(place))
-  @pointed = (pointer, place)
+  session.point_at(place)
+  @pointed = pointer
+}
+
+fn is_mouse(event: PointerEvent) -> Bool { not event.touch and not event.pen }
+
+fn in_window(event: PointerEvent) -> Point { xy(event.client_x, event.client_y) }
+
+// Whether a click or a tap throws the aim as it stands, whichever cell is under it now.
+fn keeps_aim(event: PointerEvent, is_on_diamond: Bool) -> Bool {
+  is_foreseen = session.foreseen is not none
+  if is_mouse(event) {
+    // A dialog that closes can leave a mouse over the sea, without its having moved.
+    is_at_rest = @moved_to is none or @moved_to == some(in_window(event))
+    return is_at_rest and (is_foreseen or session.is_steered)
+  }
+
+  is_at_rest = @pointed == some(xy(event.x, event.y))
+  is_at_rest and is_foreseen and not session.is_steered and not is_on_diamond
 }
 
 // Returns false, and leaves the aim alone, if the pointer isn't on a cell that can be hit.
 fn aim_at(event: PointerEvent, is_click: Bool = false) -> Bool {
-  pointer = xy(event.x, event.y)
-  is_at_rest = is_click and @pointed == some((pointer, session.aim.landing()))
-  @pointed = (pointer, session.aim.landing())
-  if not (0.0 <= event.x < event.width and 0.0 <= event.y < event.height) { return false }
-  camera = Camera(event.width, event.height, relief: @relief)
+  (camera, pointer) = (Camera(event.width, event.height, relief: @relief), xy(event.x, event.y))
   diamond = diamond_under(camera, pointer)
+  is_kept = is_click and keeps_aim(event, is_on_diamond: diamond is not none)
+  @hovering = pointer
+  if is_mouse(event) { @moved_to = in_window(event) }
+  if not (0.0 <= event.x < event.width and 0.0 <= event.y < event.height) { return false }
   place = diamond else ground_under(camera, pointer) else return false
   if not can_hit(place) { return false }
-
-  // Rock may have risen under a pointer that's at rest, but its click throws what was foreseen.
-  if is_at_rest and session.foreseen is not none and diamond is none { return true }
-  aim_from(pointer, place)
+  if not is_kept { aim_from(pointer, place) }
   true
 }
 
 // A diamond that appears under a resting pointer takes the aim at once, so that the forecast is of
 // the throw that a click would make.
 fn follow_diamond(camera: Camera) {
-  (pointer, aimed_at) = @pointed else return
+  if session.is_steered { return }
+  pointer = @hovering else return
   place = diamond_under(camera, pointer) else return
-  if @has_pointer and aimed_at == session.aim.landing() and place != aimed_at and can_hit(place) {
-    aim_from(pointer, place)
-  }
+  if place != session.aim.landing() and can_hit(place) { aim_from(pointer, place) }
+}
+
+// A browser may report a move that goes nowhere, which mustn't take the aim back from the keys.
+fn slide(event: PointerEvent) {
+  if is_extra(event) or (is_mouse(event) and @moved_to == some(in_window(event))) { return }
+  _ = aim_at(event)
+}
+
+fn enter(event: PointerEvent) {
+  if not is_extra(event) { @hovering = xy(event.x, event.y) }
+}
+
+fn leave(event: PointerEvent) {
+  if not is_extra(event) { @hovering = none }
+  if is_mouse(event) { @moved_to = none }
 }
 
 // A dialog closes at the first half of a double click, which leaves the second half to the sea. The
@@ -169,11 +200,11 @@ pub view Sea() {
     aria-label="The sea between the volcano and the next island"
     class.aiming={session.game.can_throw()}
     on.mount={await animate(element)}
-    on.pointerenter={@has_pointer = true}
-    on.pointerleave={@has_pointer = false}
     on.pointerdown={press(event)}
-    on.pointermove={if not is_extra(event) { _ = aim_at(event) }}
+    on.pointermove={slide(event)}
     on.pointerup={lift(event)}
+    on.pointerenter={enter(event)}
+    on.pointerleave={leave(event)}
     on.pointercancel={if not is_extra(event) { @held_pointer = none }}
   ></canvas>
   <p id="target" class="sr-only" aria-live="polite">

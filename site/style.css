@@ -6,6 +6,7 @@
   --radius: 10px;
   --font-heading: "Iowan Old Style", "Palatino Linotype", Georgia, serif;
   --night: #0c1a2e;
+  --panel: #12233c;
   --line: #ffffff1f;
   --ember: #ff8a1e;
   --gold: #ffd75e;
@@ -40,13 +41,21 @@ canvas.aiming { cursor: crosshair }
   from { transform: scale(3) rotate(-70deg) }
 }
 
-dialog { border: 1px solid var(--line); background: #12233c }
+dialog { border: 1px solid var(--line); background: var(--panel) }
 dialog h2 { font: 600 1.5rem var(--font-heading); outline: none }
 dialog.help { width: min(40rem, 100vw - 1.5rem); max-width: none }
 dialog.help p { color: inherit }
 dialog.help dl { columns: 10rem; column-gap: 2rem }
 dialog.help dl > * { break-inside: avoid }
 dialog.help b { color: #ffb76b }
+
+/* The help's button stays in view, and its shadow hides the words that scroll past. */
+dialog.help footer {
+  position: sticky;
+  bottom: 0;
+  background: var(--panel);
+  box-shadow: 0 1rem 0 1.5rem var(--panel);
+}
 
 /* A phone has no keys, but a narrow window may just be zoomed in. */
 @media (max-width: 640px) and (pointer: coarse) {
@@ -71,7 +80,8 @@ dialog.help b { color: #ffb76b }
   margin-inline: auto;
 }
 
-@media (min-width: 1081px) {
+/* Widths that rearrange the page are in em, here and in src/, so that they follow the font. */
+@media (width > 67.5em) {
   .lines { grid-template-columns: repeat(2, minmax(0, 1fr)) }
 }
 

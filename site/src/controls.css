@@ -71,12 +71,12 @@
 
 .actions button { flex: 1 1 auto; min-height: 2.7rem; white-space: nowrap }
 
-@media (max-width: 1180px) {
+@media (max-width: 73.75em) {
   .controls { grid-template-columns: minmax(0, 1fr) auto auto }
   .sliders { grid-column: 1 / -1; order: 1 }
 }
 
-@media (max-width: 780px) {
+@media (max-width: 48.75em) {
   .controls { grid-template-columns: minmax(0, 1fr) auto; column-gap: 0.75rem }
   .sizes { grid-column: 1 / -1; order: -2 }
   .sliders { order: -1 }
@@ -90,7 +90,7 @@
   .tank { height: 0.6rem; margin-top: 0.1rem }
 }
 
-@media (max-height: 500px) and (min-width: 480px) and (max-width: 780px) {
+@media (max-height: 500px) and (min-width: 30em) and (max-width: 48.75em) {
   .sizes small { display: inline; margin-left: 0.35rem }
 }
 

@@ -6,7 +6,9 @@ li button {
   align-items: center;
   gap: 0.25rem;
   width: 100%;
-  padding: 0.45rem 0.7rem;
+
+  /* The rows close up as the font grows, so that all seven still fit. */
+  padding: clamp(0px, 16px - 0.55rem, 0.45rem) 0.7rem;
   border: 1px solid transparent;
   border-radius: var(--radius);
 }

@@ -63,7 +63,7 @@ hgroup p { margin: 0; color: #fff6ea; font: 600 1.7rem/1.2 var(--font-heading) }
 .tools button:hover:enabled { background: #ffffff30 }
 .tools button[aria-pressed="true"] { color: var(--gold) }
 
-@media (max-width: 1080px) and (min-height: 501px), (max-width: 760px) {
+@media (max-width: 67.5em) and (min-height: 501px), (max-width: 47.5em) {
   header { grid-template: "name tools" "goals goals" / 1fr auto }
 }
 
@@ -84,7 +84,7 @@ hgroup p { margin: 0; color: #fff6ea; font: 600 1.7rem/1.2 var(--font-heading) }
 }
 
 /* A low window has little sky, so the goals go between the name and the tools, and off the goat. */
-@media (min-width: 640px) and (max-width: 760px) and (max-height: 500px) {
+@media (min-width: 40em) and (max-width: 47.5em) and (max-height: 500px) {
   header { grid-template: "name goals tools" / auto 1fr auto; padding-block: 0.15rem }
   .goals li { padding-block: 0.05rem }
 }

@@ -1,0 +1,37 @@
+// Tests that the ruler's heights can be read.
+import test_tabs { BrowserTab, TestColor, wait }
+import ./playing { choose_crossing, color_at, open_game, sea }
+import ./rules/grid { Place, Point, center, place_at }
+import ./rules/levels { levels }
+import ./scene/camera { Camera }
+
+with test_tabs
+
+fn brightness(color: TestColor) -> Int { (3 * color.r + 6 * color.g + color.b) / 10 }
+
+// Whether a label of one digit has a sign before it: a pale bar, with dark just above and below.
+fn has_clear_sign(tab: BrowserTab, label: Point) -> Bool {
+  [-5.0, -4.0, -6.0].any(x => {
+    down = List.filled_by(10, y => brightness(color_at(tab, label + Point { x, y: F64(y - 4) })))
+    pale = down.max() else panic("there are ten pixels")
+    at = down.find(pale) else panic("it's one of them")
+    [down[..at], down[at..]].all(side => side.any(dark => dark < 90 and dark + 90 < pale))
+  })
+}
+
+test "a depth behind the goat's head or the flag keeps its sign" {
+  set_time_limit(120s)
+  (level, column, row) = each((levels[0], 5, 7), (levels[6], 5, 7), (levels[6], 21, 2))
+  tab = open_game(width: 1280, height: 800)
+  tab.set_reduced_motion(true)
+  choose_crossing(tab, level.name)
+  for key in ["g", "s", "h", "f"] { tab.press(key) }
+  wait(1s)
+  box = tab.bounding_box(sea)
+  place = place_at(column, row)
+  expect level.cells()[place].height() == -2
+  expect has_clear_sign(
+    tab,
+    Camera(box.width, box.height, relief: 0.15).project(center(place), -2.0),
+  )
+}

@@ -35,3 +35,20 @@ test "a depth behind the goat's head or the flag keeps its sign" {
     Camera(box.width, box.height, relief: 0.15).project(center(place), -2.0),
   )
 }
+
+test "every depth keeps its sign, over the goat, flag, volcano, sunlight, aim and marks" {
+  set_time_limit(240s)
+  level = levels[6]
+  tab = open_game(width: 1280, height: 800)
+  choose_crossing(tab, level.name)
+  for key in ["g", "s", "h"] { tab.press(key) }
+  wait(1s)
+  box = tab.bounding_box(sea)
+  (camera, cells) = (Camera(box.width, box.height, relief: 0.15), level.cells())
+  unclear = camera.back_to_front().filter(place => {
+    height = cells[place].height()
+    height < 0 and not has_clear_sign(tab, camera.project(center(place), F64(height)))
+  })
+
+  expect unclear == []
+}

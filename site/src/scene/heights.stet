@@ -36,19 +36,19 @@ pub fn draw(brush: Brush, cells: [Cell], looks: [Look], inks: Map<Place, Text>) 
   pen.text_align = :center
   pen.text_baseline = :middle
   pen.stroke_style = "#0c1a2e"
-  pen.line_width = 3
+  pen.line_width = max(3.0, brush.camera.scale * 0.13)
   for place in 0..cell_count {
     cell = cells[place]
     if cell.is_volcano { continue }
-    is_bold = cell.is_dry() or inks.has(place)
-    ink: Str = inks.get(place) else if is_bold { "#ffffff" } else { "#e4fbffa8" }
-    write(brush, place, "{cell.height()}", looks[place], ink, is_bold: is_bold)
+    ink: Str = inks.get(place) else if cell.is_dry() { "#ffffff" } else { "#b4dde8" }
+    write(brush, place, "{cell.height()}", looks[place], ink)
   }
 }
 
-fn write(brush: Brush, place: Place, label: Str, look: Look, ink: Str, is_bold: Bool = false) {
+// Anything may be behind a height, so each has a dark edge of its own.
+fn write(brush: Brush, place: Place, label: Str, look: Look, ink: Str) {
   at = brush.camera.project(center(place), look.height)
-  if is_bold { brush.pen.stroke_text(label, at.x, at.y) }
+  brush.pen.stroke_text(label, at.x, at.y)
   brush.pen.fill_style = ink
   brush.pen.fill_text(label, at.x, at.y)
 }

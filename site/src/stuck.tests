@@ -1,0 +1,44 @@
+// Tests that a goat that failed can be seen.
+import test_tabs { BoundingBox, BrowserTab, css, wait }
+import ./playing { color_at, goat_white, load, open_game, sea, text_of }
+import ./rules/fixtures { built }
+import ./rules/game { Game }
+import ./rules/grid { Point, center }
+import ./rules/levels { levels }
+import ./scene/camera { Camera }
+import ./scene/goat { stuck_at }
+
+with test_tabs
+
+// It's looked for at every other pixel, from the top of the canvas to well below its cell.
+fn expect_goat_in_view(tab: BrowserTab, game: Game) {
+  place = stuck_at(game) else panic("the goat has failed")
+  box = tab.bounding_box(sea)
+  foot =
+    Camera(box.width, box.height).project(center(place), F64(game.seabed.cells[place].height()))
+  coat = List
+    .filled_by(14 * 64, at => Point { x: foot.x + F64(at % 14 * 2 - 12), y: F64(at / 14 * 2) })
+    .filter(at => color_at(tab, at) == goat_white)
+  expect coat.size >= 25
+  heading = tab.bounding_boxes(css("hgroup, .goals li, .tools button"))
+  for at in coat {
+    // Its horns are above its coat.
+    up_to_horns = BoundingBox { x: at.x, y: at.y - 5.0, width: 1.0, height: 6.0 }
+    expect up_to_horns.y >= 0.0 and not heading.any(part => part.overlaps(up_to_horns))
+  }
+}
+
+test "a goat that failed at the top of The Trench is clear of the goals" {
+  set_time_limit(180s)
+  road = built(levels[3], [
+    (-51, 18, :large), (51, 18, :small), (7, 61, :small), (90, 7, :small), (-60, 20, :large),
+    (26, 59, :small), (0, 65, :large), (38, 47, :small), (-60, 15, :large), (-60, 20, :medium),
+    (-60, 15, :large),
+  ])
+  tab = open_game(width: 640, height: 360)
+  load(tab, road)
+  expect text_of(tab, "#report")
+    == "The goat ran out of dry road. The gap is 9 cells. The lava has run out."
+  expect text_of(tab, ".goals li") == "Get the goat across|11 throws, par 6|2/6 broad columns"
+  expect_goat_in_view(tab, road.game)
+}

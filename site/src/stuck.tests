@@ -10,14 +10,15 @@ import ./scene/goat { stuck_at }
 
 with test_tabs
 
-// It's looked for at every other pixel, from the top of the canvas to well below its cell.
+// It's looked for at every other pixel, from just above its cell to well below.
 fn expect_goat_in_view(tab: BrowserTab, game: Game) {
   place = stuck_at(game) else panic("the goat has failed")
   box = tab.bounding_box(sea)
   foot =
     Camera(box.width, box.height).project(center(place), F64(game.seabed.cells[place].height()))
+  corner = Point { x: foot.x - 12.0, y: max(0.0, foot.y - 30.0) }
   coat = List
-    .filled_by(14 * 64, at => Point { x: foot.x + F64(at % 14 * 2 - 12), y: F64(at / 14 * 2) })
+    .filled_by(14 * 44, at => corner + Point { x: F64(at % 14), y: F64(at / 14) } * 2.0)
     .filter(at => color_at(tab, at) == goat_white)
   expect coat.size >= 25
   heading = tab.bounding_boxes(css("hgroup, .goals li, .tools button"))
@@ -41,4 +42,23 @@ test "a goat that failed at the top of The Trench is clear of the goals" {
     == "The goat ran out of dry road. The gap is 9 cells. The lava has run out."
   expect text_of(tab, ".goals li") == "Get the goat across|11 throws, par 6|2/6 broad columns"
   expect_goat_in_view(tab, road.game)
+}
+
+test "in the smallest windows, a goat that failed high on the map is in plain view" {
+  set_time_limit(240s)
+  var road = each(
+    built(levels[3], [(-52, 23, :large), (-60, 15, :large), (-60, 15, :large)]),
+    built(levels[6], [
+      (-72, 14, :large), (-73, 18, :large), (-67, 22, :large), (-67, 22, :large), (-76, 25, :large),
+      (-85, 26, :large), (-69, 10, :large),
+    ]),
+  )
+  road.finish()
+  tab = open_game(width: 400, height: 600)
+  load(tab, road)
+  for (width, height) in [(390, 800), (375, 553), (640, 360)] {
+    tab.resize(width, height)
+    wait(500ms)
+    expect_goat_in_view(tab, road.game)
+  }
 }

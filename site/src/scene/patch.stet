@@ -41,6 +41,23 @@ spec fn Patch.has_pixel(self, x: Int, y: Int) -> Bool {
   @left <= x < @left + @width and @top <= y < @top + @height
 }
 
+// It's between the canvas's top and bottom, and shares no pixel with the heading. That's only asked
+// of a canvas that has room for it under the heading.
+pub spec fn Patch.keeps_below(self, heading: [Patch], canvas: Patch) -> Bool {
+  lowest_top = canvas.top + canvas.height - @height
+  has_room = canvas.top <= lowest_top
+    and every part in heading { part.top + part.height <= lowest_top }
+  if has_room {
+    canvas.top <= @top <= lowest_top and every part in heading {
+      every x: Int {
+        every y: Int { not (@has_pixel(x, y) and part.has_pixel(x, y)) }
+      }
+    }
+  } else {
+    true
+  }
+}
+
 // Slides a patch the shortest way to where it's on the canvas, and covers nothing that's taken.
 pub fn Patch.moved_clear(self, canvas: Patch, taken: [Patch]) -> Patch? {
   claim if result is some(moved) {

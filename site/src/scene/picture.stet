@@ -69,6 +69,11 @@ pub fn Picture.draw(
     goat.draw_stuck(place: end) called
   }
 
+  // The heading never covers it.
+  claim before goat.draw_stuck(place: place, look: look) {
+    goat.stuck_patch(brush.camera, place, look).keeps_below(heading, brush.camera.canvas())
+  }
+
   claim after goat.draw_stuck returned _ {
     Picture.draw_sea never called
       and Picture.draw_land never called

@@ -156,7 +156,7 @@ test "on a phone, the goat that failed can be seen, and every tag can be read" {
     expect around.count(at => color_at(tab, at) == goat_white) >= 25
     expect_four_clear_tags(tab, failed_at_the_cliffs())
 
-    // The heading is clear of the map, wherever a goat may stop.
+    // The heading keeps to the sky.
     (box, heading) = (tab.bounding_box(sea), tab.bounding_box(css("header")))
     expect heading.height <= Camera(box.width, box.height).horizon()
   }

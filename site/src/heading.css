@@ -37,7 +37,7 @@ hgroup p { margin: 0; color: #fff6ea; font: 600 1.7rem/1.2 var(--font-heading) }
   margin: 0;
   padding: 0.3rem 0.75rem;
   border-radius: 2rem;
-  background: #0c102880;
+  background: #0c1028c0;
   font-size: 0.88rem;
   white-space: nowrap;
 }

@@ -65,11 +65,13 @@ pub fn stuck_patch(camera: Camera, place: Place, look: Look) -> Patch {
   Patch.around(foot + xy(0.06, -0.42) * scale, xy(1.0, 1.04) * scale)
 }
 
-// The shade behind it sets it off from a pale cliff.
-pub fn draw_stuck(brush: Brush, place: Place, look: Look) {
+// It's drawn in `patch`, which may have been moved from where it stands. The shade behind it sets
+// it off from a pale cliff.
+pub fn draw_stuck(brush: Brush, place: Place, look: Look, patch: Patch) {
   (camera, scale) = (brush.camera, stuck_scale(brush.camera))
-  brush.disc(stuck_patch(camera, place, look).middle(), 0.6 * scale, "#0c1a2e90")
-  brush.figure(camera.project(center(place), look.height), () => {
+  moved = patch.middle() - stuck_patch(camera, place, look).middle()
+  brush.disc(patch.middle(), 0.6 * scale, "#0c1a2e90")
+  brush.figure(camera.project(center(place), look.height) + moved, () => {
     brush.pen.translate(0.0, 0.05)
     brush.pen.scale(1.1 * scale / camera.scale, 1.1 * scale / camera.scale)
     draw_body(brush, 0.0)

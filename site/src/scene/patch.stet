@@ -4,6 +4,9 @@ import ../rules/grid { Point }
 // A rectangle of whole pixels.
 pub data Patch { left: Int, top: Int, width: Int, height: Int }
 
+// The pixels that are left between the heading and a patch that's moved below it.
+const margin = 2
+
 fn pixels(length: F64) -> Int { length.round().to_int() else panic("a canvas is finite") }
 
 pub fn Patch.around(middle: Point, size: Point) -> Patch {
@@ -53,9 +56,30 @@ pub spec fn Patch.keeps_below(self, heading: [Patch], canvas: Patch) -> Bool {
         every y: Int { not (@has_pixel(x, y) and part.has_pixel(x, y)) }
       }
     }
-  } else {
-    true
   }
+}
+
+// Slides a patch straight down until it's clear of the heading, but keeps it on the canvas.
+pub fn Patch.moved_below(self, heading: [Patch], canvas: Patch) -> Patch {
+  claim result.keeps_below(heading, canvas)
+  claim result == Patch { ..self, top: result.top }
+
+  // It never moves farther than to just under the heading.
+  claim result.top <= max(@top, canvas.top)
+    or any part in heading { result.top <= part.top + part.height + margin }
+
+  var top = max(@top, canvas.top)
+  for at, part in heading {
+    invariant every passed in heading[..at] {
+      @right() <= passed.left or passed.right() <= @left or passed.bottom() <= top
+    }
+
+    if part.left - margin < @right() and @left < part.right() + margin {
+      top = max(top, part.bottom() + margin)
+    }
+  }
+
+  Patch { ..self, top: min(top, canvas.bottom() - @height) }
 }
 
 // Slides a patch the shortest way to where it's on the canvas, and covers nothing that's taken.

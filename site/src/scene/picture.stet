@@ -64,15 +64,14 @@ pub fn Picture.draw(
   // Each tag's cell is turned red.
   claim before trail.draw_tags(tags: tags) { trail.draw_red_cells(tags: tags) called }
 
-  // A goat that failed is drawn where it stopped, in front of the map, the red cells and the aim.
+  // A goat that failed is drawn for the cell where it stopped, in front of the map, the red cells
+  // and the aim.
   claim if game.stage is :judged(trek) and not trek.has_crossed and trek.path.last() is some(end) {
     goat.draw_stuck(place: end) called
   }
 
   // The heading never covers it.
-  claim before goat.draw_stuck(place: place, look: look) {
-    goat.stuck_patch(brush.camera, place, look).keeps_below(heading, brush.camera.canvas())
-  }
+  claim before goat.draw_stuck(patch: patch) { patch.keeps_below(heading, brush.camera.canvas()) }
 
   claim after goat.draw_stuck returned _ {
     Picture.draw_sea never called
@@ -126,24 +125,25 @@ pub fn Picture.draw(
   }
 
   var taken: List<Patch> = heading
-  stuck_at = goat.stuck_at(game)
-  if stuck_at is some(place) {
-    taken.push(goat.stuck_patch(brush.camera, place, @looks[place]))
-  }
+  stuck = goat.stuck_at(game).map(place => {
+    standing = goat.stuck_patch(brush.camera, place, @looks[place])
+    (place, standing.moved_below(heading, brush.camera.canvas()))
+  })
 
+  if stuck is some((_, patch)) { taken.push(patch) }
   taken += gap.map(place => marks.patch_of(brush.camera, place, @looks))
   tags = trail.lay_out_tags(brush.camera, game.verdict()?.steep_steps else [], @looks, taken)
   taken += tags.map(tag => tag.patch)
   gains = foreseen?.gains else []
   taken += gains.map(gain => marks.patch_of(brush.camera, gain.place, @looks))
-  if foreseen is not none and stuck_at is none { taken.push(goat.home_patch(brush.camera, @looks)) }
+  if foreseen is not none and stuck is none { taken.push(goat.home_patch(brush.camera, @looks)) }
   shows_heights = brush.camera.relief < 0.6
   if shows_heights { taken.push(heights.whole_patch(brush.camera, @looks)) }
 
   order = brush.camera.back_to_front()
   sky.draw(brush)
   @draw_sea(brush, game, order)
-  @draw_land(brush, game, order, tick_share, shows_goat: stuck_at is none and foreseen is none)
+  @draw_land(brush, game, order, tick_share, shows_goat: stuck is none and foreseen is none)
   @draw_firelight(brush)
   @spray.draw(brush)
   trail.draw_red_cells(brush, tags, @looks)
@@ -154,8 +154,8 @@ pub fn Picture.draw(
 
   marks.draw_gains(brush, gains, @looks)
   marks.draw_gap(brush, gap, @looks)
-  if stuck_at is some(place) {
-    goat.draw_stuck(brush, place, @looks[place])
+  if stuck is some((place, patch)) {
+    goat.draw_stuck(brush, place, @looks[place], patch)
 
     // In a small window, the goat would otherwise hide the start of the gap.
     marks.outline_gap(brush, gap, @looks)

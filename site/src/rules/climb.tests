@@ -60,6 +60,13 @@ test "the goat adds no step to a road where one more would save a climb of 1" {
   expect trek.steps() == 17 and climb == 4
 }
 
+test "the goat adds no step in The Trench, where two more would save a climb of 3" {
+  (trek, climb, _) = tried(3, [
+    (-10, 41, :large), (-11, 13, :large), (0, 65, :large), (-8, 51, :large), (-6, 33, :large),
+  ])
+  expect trek.has_crossed and trek.steps() == 21 and climb == 7
+}
+
 test "a goat that fails at the cliffs walks as it did before it minded climbing" {
   (trek, _, _) = tried(2, [(19, 16, :large), (11, 36, :large), (8, 51, :large)])
   expect trek.path == [210, 188, 189, 190, 191, 192, 193, 194, 195, 196, 197, 198, 199, 200]

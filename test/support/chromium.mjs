@@ -52,7 +52,11 @@ export async function withTab(site, steps) {
   if (process.getuid() === 0) flags.push("--no-sandbox");
   const browser = spawn(process.env.CHROME_PATH ?? process.env.CHROME ?? "chromium", flags, {
     stdio: ["ignore", "ignore", "ignore", "pipe", "pipe"],
+    timeout: 240_000,
   });
+
+  // If Chromium dies or runs out of time, nothing is left to wait for, and so the script fails.
+  browser.on("close", () => server.close());
   const command = connect(browser), closed = once(browser, "close");
   try {
     const { targetId } = await command("Target.createTarget", { url: "about:blank" });
@@ -75,7 +79,6 @@ export async function withTab(site, steps) {
   } finally {
     command("Browser.close");
     await closed;
-    server.close();
     await rm(profile, { recursive: true, force: true, maxRetries: 5 });
   }
 }

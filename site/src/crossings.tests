@@ -1,7 +1,7 @@
-import test_tabs { BrowserTab, css, wait }
+import test_tabs { BrowserTab, becomes_true, css, wait }
 import ./playing {
   aims_to_the_cliffs, bridge_the_shallows, choose_crossing, color_at, fail_at_the_cliffs,
-  goat_white, load, lob, open_game, sea, set_aim, spot, text_of,
+  goat_white, load, lob, lob_by_aim, open_game, sea, set_aim, spot, text_of,
 }
 import ./rules/aim { Aim }
 import ./rules/fixtures { built }
@@ -172,4 +172,57 @@ test "the tags can be read through a forecast that lies on them" {
     wait(250ms)
     expect_four_clear_tags(tab, failed_at_the_cliffs())
   }
+}
+
+test "the road in README.md earns three stars, and Undo puts out the goals but keeps the stars" {
+  set_time_limit(180s)
+  tab = open_game(width: 1280, height: 800)
+  for (direction, strength) in [(4, 48), (12, 31), (23, 12)] {
+    lob_by_aim(tab, direction, strength, :large)
+    tab.click("Skip")
+  }
+
+  lob_by_aim(tab, 0, 59, :large)
+  skips_the_walk_only = each(false, true)
+  if skips_the_walk_only {
+    expect becomes_true(10s, () => text_of(tab, "#report") == "The goat is trying the crossing…")
+  }
+
+  tab.click("Skip")
+  expect text_of(tab, "#report") == "The goat crossed in 17 steps, with a climb of 1!"
+  expect tab.count(css(".goals .lit")) == 3
+  tab.click("Undo")
+  expect text_of(tab, "#reserve") == "60 of 270" and tab.count(css(".goals .lit")) == 0
+  tab.click("Crossings")
+  expect tab.is_visible("The Shallows, 3 stars")
+}
+
+test "the size, the aim and the ruler outlast a change of crossing, but not a reload" {
+  set_time_limit(120s)
+  tab = open_game(width: 1280, height: 800)
+  shown = "#level, .sizes [aria-pressed=true] small, #direction, #strength"
+  set_aim(tab, 4, 48, :large)
+  tab.click("Show heights")
+  choose_crossing(tab, "The Trench")
+  expect text_of(tab, shown) == "The Trench|70 units|4° right|48%"
+  expect tab.attribute("Show heights", "aria-pressed") == "true"
+  tab.reload()
+  expect text_of(tab, shown) == "The Trench|30 units|20° right|16%"
+  expect tab.attribute("Show heights", "aria-pressed") == "false"
+}
+
+test "a win on the last crossing leads to the list, where only that one has stars" {
+  set_time_limit(180s)
+  tab = open_game(width: 1280, height: 800)
+  choose_crossing(tab, "Giant's Stair")
+  for (direction, strength) in [(3, 83), (7, 93), (22, 25), (8, 51), (7, 65), (30, 16), (-2, 93)] {
+    lob_by_aim(tab, direction, strength, :large)
+    tab.click("Skip")
+  }
+
+  tab.click("Send the goat")
+  tab.click("Skip")
+  expect text_of(tab, "#report") == "The goat crossed in 22 steps, with a climb of 15!"
+  tab.click("See all your stars")
+  expect tab.is_visible("Giant's Stair, 3 stars") and tab.count(css("dialog .lit")) == 3
 }

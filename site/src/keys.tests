@@ -1,5 +1,5 @@
 import test_tabs { BrowserTab, css, wait }
-import ./playing { aim_of, open_game, spot, text_of }
+import ./playing { aim_of, open_game, set_aim, spot, text_of }
 import ./rules/grid { Point, columns }
 
 with test_tabs
@@ -121,4 +121,22 @@ test "in any window, each arrow moves the aim the way that it points, as the hel
       expect help.contains("{label_of(before, after)} {cap}")
     }
   }
+}
+
+test "the arrow keys stop at the ends of the aim's range" {
+  set_time_limit(120s)
+  tab = open_game(width: 1280, height: 800)
+  for (direction, strength, arrows, shown) in [
+    (89, 1, ["down", "left"], "90° right|0%"),
+    (-89, 99, ["up", "right"], "90° left|100%"),
+  ] {
+    set_aim(tab, direction, strength, :medium)
+    tab.focus("Lob")
+    for _ in 0..2 {
+      for key in arrows { tab.press(key) }
+      expect text_of(tab, "#direction, #strength") == shown
+    }
+  }
+
+  expect text_of(tab, "#target") == "Target: 7 deep"
 }

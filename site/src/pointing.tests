@@ -2,7 +2,9 @@
 import json
 import random
 import test_tabs { BrowserTab, css, wait }
-import ./playing { aim_of, choose_crossing, load, open_game, point_at, sea, spot, text_of }
+import ./playing {
+  aim_of, choose_crossing, click_at, load, open_game, point_at, sea, spot, text_of,
+}
 import ./rules/aim { Aim }
 import ./rules/fixtures { built }
 import ./rules/gap { revealed }
@@ -211,4 +213,59 @@ test "a mouse that a dialog has left over the sea throws what's foreseen" {
   wait(1s)
   click_in_place(tab)
   expect last_move(tab) == some(Move.throw(20, 16, :medium))
+}
+
+test "a second tap on a spot throws what was foreseen, or with no forecast at the rock that rose" {
+  set_time_limit(120s)
+  (has_forecast, second, columns) =
+    each((true, Move.throw(10, 41, :large), 1), (false, Move.throw(15, 39, :large), 0))
+  tab = open_game(width: 1280, height: 800)
+  if not has_forecast { tab.press("f") }
+  tab.press("3")
+  for thrown in [Move.throw(10, 41, :large), second] {
+    tab.finger_down(sea, 679.0, 434.0)
+    tab.finger_up()
+    expect last_move(tab) == some(thrown)
+    tab.click("Skip")
+  }
+
+  expect text_of(tab, ".goals li:last-child, #reserve") == "{columns}/6 broad columns|130 of 270"
+}
+
+test "with no forecast, arrows that cancel out hold the aim, but a change of size doesn't" {
+  set_time_limit(120s)
+  (is_nudged, thrown, target) = each(
+    (false, Move.throw(15, 39, :small), "3 high, medium"),
+    (true, Move.throw(10, 41, :small), "5 high, medium"),
+  )
+  tab = open_game(width: 1280, height: 800)
+  for key in ["f", "3"] { tab.press(key) }
+  click_at(tab, Point { x: 679.0, y: 434.0 })
+  for key in ["s", "1"] { tab.press(key) }
+  if is_nudged {
+    for key in ["right", "left"] { tab.press(key) }
+  }
+
+  click_in_place(tab)
+  tab.press("s")
+  expect last_move(tab) == some(thrown) and text_of(tab, "#target") == "Target: {target}"
+}
+
+test "after the arrow keys, a click out of the volcano's reach or past the reef throws nothing" {
+  set_time_limit(120s)
+  tab = open_game(width: 1280, height: 800)
+  tab.click("Show heights")
+  for at in [Point { x: 50.0, y: 182.0 }, Point { x: 640.0, y: 675.0 }] {
+    point_at(tab, at)
+    tab.press("right")
+    click_in_place(tab)
+    expect text_of(tab, "#reserve") == "270 of 270"
+  }
+
+  // This cell of the same row is just in reach.
+  point_at(tab, Point { x: 155.0, y: 182.0 })
+  tab.press("right")
+  click_in_place(tab)
+  expect last_move(tab) == some(Move.throw(-90, 18, :medium))
+  expect text_of(tab, "#reserve") == "240 of 270"
 }

@@ -1,5 +1,7 @@
 import test_tabs { BrowserTab, css, wait }
-import ./playing { cells_with, footprint_gold, gap_ink, load, open_game, sea, set_aim, text_of }
+import ./playing {
+  cells_with, footprint_gold, gap_ink, load, lob_by_aim, open_game, sea, set_aim, text_of,
+}
 import ./rules/aim { BlobSize }
 import ./rules/fixtures { built, strait }
 import ./rules/gap { revealed }
@@ -158,4 +160,18 @@ fn expect_report_in_view(tab: BrowserTab, width: Int, height: Int) {
   (line, button) = (tab.bounding_box(css("#report")), tab.bounding_box(css(".report button")))
   expect 0.0 <= line.x and line.x + line.width <= button.x and button.x + button.width <= F64(width)
   for part in [line, button] { expect 0.0 <= part.y and part.y + part.height <= F64(height) }
+}
+
+test "the crossing's hint stands until the second throw, and Undo brings it back" {
+  set_time_limit(120s)
+  tab = open_game(width: 1280, height: 800)
+  lob_by_aim(tab, 4, 48, :large)
+  wait(2s)
+  expect text_of(tab, "#target") == "Target: molten" and text_of(tab, "#report") == levels[0].hint
+  tab.click("Skip")
+  lob_by_aim(tab, 12, 31, :large)
+  expect text_of(tab, "#report")
+    == "The goat sets out when the lava runs out. If the road looks ready, send it now."
+  tab.click("Undo")
+  expect text_of(tab, "#report") == levels[0].hint
 }

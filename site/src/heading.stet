@@ -1,9 +1,9 @@
 // What's written across the sky: the crossing's name, its goals and the tools.
 import icons { Icon }
+import ./ruler
 import ./rules/stars { Star }
 import ./session
 import ./sound
-import ./stage
 import ./words
 
 pub view Heading(on.show_crossings, on.show_help) {
@@ -20,11 +20,7 @@ pub view Heading(on.show_crossings, on.show_help) {
       <Tool label="Start over" disabled={not session.has_begun} on.click={session.start_over()}>
         <Icon name={icons.rotate_ccw}/>
       </Tool>
-      <Tool
-        label="Show heights"
-        aria-pressed={stage.shows_heights}
-        on.click={stage.toggle_heights()}
-      >
+      <Tool label="Show heights" aria-pressed={ruler.is_on} on.click={ruler.toggle()}>
         <Icon name={icons.ruler}/>
       </Tool>
       <Tool label="Sound" aria-pressed={sound.is_on} on.click={sound.toggle()}>

@@ -1,6 +1,7 @@
 // The keyboard shortcuts.
 import widgets/shortcuts { Command, Listener }
 import ./progress
+import ./ruler
 import ./rules/aim { Aim, BlobSize }
 import ./session
 import ./stage
@@ -51,7 +52,7 @@ pub fn press(event: KeyEvent) {
     :skip => session.skip()
     :undo => session.take_back()
     :start_over => session.start_over()
-    :heights => stage.toggle_heights()
+    :heights => ruler.toggle()
     :forecast => progress.toggle_forecast()
   }
 }

@@ -1,6 +1,7 @@
 // The canvas, the loop that keeps it moving, and aiming with the pointer.
 import browser
 import page
+import ./ruler
 import ./rules/grid { Place, Point }
 import ./scene/brush { Brush, xy }
 import ./scene/camera { Camera }
@@ -30,15 +31,9 @@ var moved_to: Point? = none
 // Whether the map was last drawn with its road running down the screen.
 pub var is_tall = false
 
-// Showing the heights also flattens the map, so that no cell is hidden behind a cliff.
-pub var shows_heights = false
-live relief = if @shows_heights { 0.15 } else { 1.0 }
-
-pub fn toggle_heights() { @shows_heights = not @shows_heights }
-
 fn animate(canvas: HTMLCanvasElement) {
   pen = canvas.get_context("2d") else return
-  var picture = Picture(session.game), version = session.version, shown_relief = @relief
+  var picture = Picture(session.game), version = session.version, shown_relief = ruler.relief
   var last_frame = await Window.next_frame()
   loop {
     now = await Window.next_frame()
@@ -51,9 +46,9 @@ fn animate(canvas: HTMLCanvasElement) {
 
     landed = session.advance(seconds)
     picture.advance(session.game, landed, seconds)
-    shown_relief += (@relief - shown_relief) * eased(9.0, seconds)
+    shown_relief += (ruler.relief - shown_relief) * eased(9.0, seconds)
     (width, height) = fit(canvas, pen)
-    follow_diamond(Camera(width, height, relief: @relief))
+    follow_diamond(Camera(width, height, relief: ruler.relief))
     camera = Camera(width, height, relief: shown_relief)
     @is_tall = camera.is_tall
     brush = Brush { pen, camera, seconds: scenery_seconds(now) }
@@ -105,7 +100,7 @@ fn ground_under(camera: Camera, pointer: Point) -> Place? {
   place = try camera.place_under(pointer, cells)
 
   // The volcano fades while the heights are shown, and can then be aimed through.
-  if not @shows_heights and volcano.hides(camera, cells, place, pointer) { none } else { place }
+  if not ruler.is_on and volcano.hides(camera, cells, place, pointer) { none } else { place }
 }
 
 fn can_hit(place: Place) -> Bool { session.aim.toward(place).landing() == place }
@@ -134,7 +129,7 @@ fn keeps_aim(event: PointerEvent, is_on_diamond: Bool) -> Bool {
 
 // Returns false, and leaves the aim alone, if the pointer isn't on a cell that can be hit.
 fn aim_at(event: PointerEvent, is_click: Bool = false) -> Bool {
-  (camera, pointer) = (Camera(event.width, event.height, relief: @relief), xy(event.x, event.y))
+  (camera, pointer) = (Camera(event.width, event.height, relief: ruler.relief), xy(event.x, event.y))
   diamond = diamond_under(camera, pointer)
   is_kept = is_click and keeps_aim(event, is_on_diamond: diamond is not none)
   @hovering = pointer

@@ -1,15 +1,16 @@
 // The row that looks ahead, to how things will end.
 import icons { Icon }
+import ./aiming
 import ./progress
 import ./session
 import ./words
 
 pub view Ahead() {
-  live warns = session.foreseen is some(foreseen) and foreseen.is_dead_end()
+  live warns = aiming.foreseen is some(foreseen) and foreseen.is_dead_end()
 
   <div class="ahead">
     <p id="forecast" class.warns={@warns}>
-      if session.foreseen is some(foreseen) { {words.foretell(foreseen)} }
+      if aiming.foreseen is some(foreseen) { {words.foretell(foreseen)} }
     </p>
     <Spoken/>
     <button
@@ -36,8 +37,8 @@ pub view Ahead() {
 // every tick.
 view Spoken() {
   var said = ""
-  live latest: Text = if session.foreseen is some(foreseen) {
-    target = foreseen.ending.seabed.cells[session.aim.landing()]
+  live latest: Text = if aiming.foreseen is some(foreseen) {
+    target = foreseen.ending.seabed.cells[aiming.aim.landing()]
     "{words.foretell(foreseen)} The target would be {words.describe(target)}."
   } else {
     ""

@@ -6,6 +6,7 @@ import ./crossings { Crossings }
 import ./heading { Heading }
 import ./help { Help }
 import ./keys
+import ./pointer
 import ./report { Report }
 import ./stage { Sea }
 
@@ -16,7 +17,7 @@ view Page() {
 
   fn close_overlay() {
     @overlay = none
-    stage.ignore_second_click()
+    pointer.ignore_second_click()
   }
 
   <main class="dark" on.keydown={keys.press(event)}>

@@ -1,5 +1,6 @@
 // The controls along the bottom of the page.
 import icons { Icon }
+import ./aiming
 import ./rules/aim { Aim, BlobSize }
 import ./session
 import ./stage
@@ -11,7 +12,7 @@ pub view Controls() {
     <Sizes/>
     <Sliders/>
     <div class="actions">
-      <button class="primary" disabled={not session.game.can_throw()} on.click={session.throw()}>
+      <button class="primary" disabled={not session.game.can_throw()} on.click={aiming.lob()}>
         <Icon name={icons.flame}/>"Lob"
       </button>
       <button disabled={session.game.stage is not :building} on.click={session.call_goat()}>
@@ -36,8 +37,8 @@ view Sizes() {
       <button
         class="plain"
         aria-label="{size.label}, {size.units} units"
-        aria-pressed={session.aim.size == size}
-        on.click={session.set_aim(Aim { ..session.aim, size })}
+        aria-pressed={aiming.aim.size == size}
+        on.click={aiming.choose_size(size)}
       >
         <span class="blob blob-{size.name}"></span>
         <span>{size.label}<small>"{size.units} units"</small></span>
@@ -51,7 +52,7 @@ view Sliders() {
   <div class="sliders" on.keydown={if event.key.starts_with("Arrow") { event.stop_propagation() }}>
     <label>
       <span class="caption">
-        "Direction" <b id="direction">{words.direction(session.aim.direction)}</b>
+        "Direction" <b id="direction">{words.direction(aiming.aim.direction)}</b>
       </span>
       <input
         type="range"
@@ -59,19 +60,19 @@ view Sliders() {
         class.flipped={stage.is_tall}
         min="-90"
         max="90"
-        value={session.aim.direction}
-        on.input={session.set_aim(Aim { ..session.aim, direction: value })}
+        value={aiming.aim.direction}
+        on.input={aiming.steer(Aim { ..aiming.aim, direction: value })}
       />
     </label>
     <label>
-      <span class="caption">"Strength" <b id="strength">"{session.aim.strength}%"</b></span>
+      <span class="caption">"Strength" <b id="strength">"{aiming.aim.strength}%"</b></span>
       <input
         type="range"
         aria-label="Strength"
         min="0"
         max="100"
-        value={session.aim.strength}
-        on.input={session.set_aim(Aim { ..session.aim, strength: value })}
+        value={aiming.aim.strength}
+        on.input={aiming.steer(Aim { ..aiming.aim, strength: value })}
       />
     </label>
   </div>

@@ -1,8 +1,9 @@
 // The keyboard shortcuts.
 import widgets/shortcuts { Command, Listener }
+import ./aiming
 import ./progress
 import ./ruler
-import ./rules/aim { Aim, BlobSize }
+import ./rules/aim { BlobSize }
 import ./session
 import ./stage
 
@@ -44,10 +45,10 @@ pub fn press(event: KeyEvent) {
   // Holding a key sweeps the aim, but doesn't empty the volcano.
   if event.repeat and move is not (:turn(_) | :push(_)) { return }
   match move {
-    :turn(degrees) => session.set_aim(session.aim.nudged(turn: degrees))
-    :push(percent) => session.set_aim(session.aim.nudged(push: percent))
-    :choose(size) => session.set_aim(Aim { ..session.aim, size })
-    :lob => session.throw()
+    :turn(degrees) => aiming.steer(aiming.aim.nudged(turn: degrees))
+    :push(percent) => aiming.steer(aiming.aim.nudged(push: percent))
+    :choose(size) => aiming.choose_size(size)
+    :lob => aiming.lob()
     :call_goat => session.call_goat()
     :skip => session.skip()
     :undo => session.take_back()

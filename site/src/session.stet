@@ -2,10 +2,8 @@
 import extra/undo { History }
 import ./progress
 import ./rules/aim { Aim, BlobSize }
-import ./rules/forecast { foresee }
 import ./rules/game { Blob, ticks_per_hop }
 import ./rules/gap { revealed }
-import ./rules/grid { Place }
 import ./rules/level { Level }
 import ./rules/levels { levels }
 import ./rules/road { Move, Road, is_at_rest, replay }
@@ -20,14 +18,9 @@ const most_undo_steps =
 
 data Attempt { road: Road, history: History<Road> }
 
-var road = Road(levels.first_where(level => level.name == progress.last_level) else levels[0])
+pub var road = Road(levels.first_where(level => level.name == progress.last_level) else levels[0])
 pub live game = @road.game
 pub live gap_cells = revealed(@game)
-pub var aim = Aim { direction: 20, strength: 16 }
-pub live foreseen = if progress.shows_forecast { foresee(@road, @aim) } else { none }
-
-// Whether the keys or the sliders have moved the aim since a pointer did.
-pub var is_steered = false
 
 // How much of the time to the next tick has passed, from 0 to 1.
 pub var tick_share = 0.0
@@ -86,21 +79,11 @@ pub fn open(level: Level) {
   resume(@set_aside.swap_remove(level.name) else restored(level))
 }
 
-pub fn set_aim(aim: Aim) {
-  if aim.direction != @aim.direction or aim.strength != @aim.strength { @is_steered = true }
-  @aim = aim
-}
-
-pub fn point_at(place: Place) {
-  @aim = @aim.toward(place)
-  @is_steered = false
-}
-
-pub fn throw() {
+pub fn throw(aim: Aim) {
   if not @game.can_throw() { return }
   if @game.is_still() { @tick_share = 0.0 }
-  make(:throw(@aim.direction, @aim.strength, @aim.size))
-  sound.lob(@aim.size.units)
+  make(:throw(aim.direction, aim.strength, aim.size))
+  sound.lob(aim.size.units)
 }
 
 pub fn call_goat() {

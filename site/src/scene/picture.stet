@@ -11,6 +11,7 @@ import ./color { hex }
 import ./goat
 import ./heights
 import ./land
+import ./layout { GoatView, Layout }
 import ./looks { Look, glide }
 import ./marks
 import ./patch { Patch }
@@ -124,46 +125,23 @@ pub fn Picture.draw(
       and heights.draw never called
   }
 
-  var taken: List<Patch> = heading
-  stuck = goat.stuck_at(game).map(place => {
-    standing = goat.stuck_patch(brush.camera, place, @looks[place])
-    (place, standing.moved_below(heading, brush.camera.canvas()))
-  })
-
-  if stuck is some((_, patch)) { taken.push(patch) }
-  taken += gap.map(place => marks.patch_of(brush.camera, place, @looks))
-  tags = trail.lay_out_tags(brush.camera, game.verdict()?.steep_steps else [], @looks, taken)
-  taken += tags.map(tag => tag.patch)
+  layout = Layout(brush.camera, game, gap, foreseen, @looks, heading)
   gains = foreseen?.gains else []
-  taken += gains.map(gain => marks.patch_of(brush.camera, gain.place, @looks))
-  if foreseen is not none and stuck is none { taken.push(goat.home_patch(brush.camera, @looks)) }
-  shows_heights = brush.camera.relief < 0.6
-  if shows_heights { taken.push(heights.whole_patch(brush.camera, @looks)) }
-
   order = brush.camera.back_to_front()
   sky.draw(brush)
   @draw_sea(brush, game, order)
-  @draw_land(brush, game, order, tick_share, shows_goat: stuck is none and foreseen is none)
+  @draw_land(brush, game, order, tick_share, layout.goat)
   @draw_firelight(brush)
   @spray.draw(brush)
-  trail.draw_red_cells(brush, tags, @looks)
-  if game.is_won() { @draw_goat_in_front(brush, game) }
+  trail.draw_red_cells(brush, layout.tags, @looks)
   if game.can_throw() {
-    throws.draw_aim(brush, aim, foreseen, game.seabed.cells, @looks, taken)
+    throws.draw_aim(brush, aim, foreseen, game.seabed.cells, @looks, layout.taken)
   }
 
   marks.draw_gains(brush, gains, @looks)
   marks.draw_gap(brush, gap, @looks)
-  if stuck is some((place, patch)) {
-    goat.draw_stuck(brush, place, @looks[place], patch)
-
-    // In a small window, the goat would otherwise hide the start of the gap.
-    marks.outline_gap(brush, gap, @looks)
-  } else if foreseen is not none {
-    goat.draw(brush, game, goat.current_hop(game, tick_share), @looks)
-  }
-
-  if shows_heights {
+  @draw_goat_in_front(brush, game, gap, tick_share, layout.goat)
+  if layout.shows_heights {
     heights.draw(brush, game.seabed.cells, @looks, marks.inks(gains, gap))
   }
 
@@ -171,7 +149,7 @@ pub fn Picture.draw(
     throws.draw_blob(brush, blob, @looks[blob.landing].height, tick_share)
   }
 
-  trail.draw_tags(brush, tags)
+  trail.draw_tags(brush, layout.tags)
 }
 
 fn Picture.draw_sea(self, brush: Brush, game: Game, order: [Place]) {
@@ -194,11 +172,12 @@ fn Picture.draw_land(
   game: Game,
   order: [Place],
   tick_share: F64,
-  shows_goat: Bool = true,
+  goat_view: GoatView,
 ) {
   volcano_front = order.last_where(place => game.seabed.cells[place].is_volcano)
   hop = goat.current_hop(game, tick_share)
   goat_front = order.last_where(place => place == hop.from or place == hop.to)
+  has_goat = goat_view is :on_the_map | :showing_through
   walked = trail.walked(game)
   for place in order {
     (cell, look) = (game.seabed.cells[place], @looks[place])
@@ -208,15 +187,34 @@ fn Picture.draw_land(
     if walked.has(place) { trail.draw_footprint(brush, place, look) }
     if place == volcano_front { volcano.draw(brush, game, tick_share) }
     if place == game.level.goal { goat.draw_flag(brush, place, look) }
-    if place == goat_front and shows_goat { goat.draw(brush, game, hop, @looks) }
+    if place == goat_front and has_goat { goat.draw(brush, game, hop, @looks) }
   }
 }
 
-// A goat that's across shows faintly through whatever hides it.
-fn Picture.draw_goat_in_front(self, brush: Brush, game: Game) {
-  brush.pen.global_alpha = 0.45
-  goat.draw(brush, game, goat.current_hop(game, 0.0), @looks)
-  brush.pen.global_alpha = 1
+fn Picture.draw_goat_in_front(
+  self,
+  brush: Brush,
+  game: Game,
+  gap: [Place],
+  tick_share: F64,
+  goat_view: GoatView,
+) {
+  hop = goat.current_hop(game, tick_share)
+  match goat_view {
+    :on_the_map => return
+    :showing_through => {
+      brush.pen.global_alpha = 0.45
+      goat.draw(brush, game, hop, @looks)
+      brush.pen.global_alpha = 1
+    }
+    :over_forecast => goat.draw(brush, game, hop, @looks)
+    :stuck(place, patch) => {
+      goat.draw_stuck(brush, place, @looks[place], patch)
+
+      // In a small window, the goat would otherwise hide the start of the gap.
+      marks.outline_gap(brush, gap, @looks)
+    }
+  }
 }
 
 fn Picture.draw_firelight(self, brush: Brush) {

@@ -125,7 +125,7 @@ pub fn Picture.draw(
       and heights.draw never called
   }
 
-  layout = Layout(brush.camera, game, gap, foreseen, @looks, heading)
+  layout = Layout(brush, game, gap, aim, foreseen, @looks, heading)
   gains = foreseen?.gains else []
   order = brush.camera.back_to_front()
   sky.draw(brush)
@@ -135,7 +135,7 @@ pub fn Picture.draw(
   @spray.draw(brush)
   trail.draw_red_cells(brush, layout.tags, @looks)
   if game.can_throw() {
-    throws.draw_aim(brush, aim, foreseen, game.seabed.cells, @looks, layout.taken)
+    throws.draw_aim(brush, aim, foreseen is not none, @looks, layout.aim_label)
   }
 
   marks.draw_gains(brush, gains, @looks)

@@ -1,19 +1,13 @@
 // Where the volcano is aiming, and the blobs that are in the air.
-import ../rules/aim { Aim, BlobSize }
-import ../rules/cell { Cell }
-import ../rules/forecast { Forecast }
+import ../rules/aim { Aim, BlobSize, Strength }
 import ../rules/game { Blob }
 import ../rules/grid { Place, Point, center }
-import ../words
 import ./brush { Brush, xy }
 import ./camera { waterline }
 import ./color { hex }
+import ./label { Label }
 import ./looks { Look }
-import ./patch { Patch }
 import ./volcano
-
-const label_size = 13.0
-const small_label_size = 11.0
 
 // Roughly how far most of a blob spreads in the sea, in cells.
 table usual_spread(size: BlobSize) -> F64 {
@@ -22,7 +16,8 @@ table usual_spread(size: BlobSize) -> F64 {
   :large  => 2.2
 }
 
-fn surface(brush: Brush, place: Place, height: F64) -> Point {
+// Where a blob comes down, which is on the sea if the cell is under it.
+pub fn surface(brush: Brush, place: Place, height: F64) -> Point {
   brush.camera.project(center(place), max(waterline, height))
 }
 
@@ -33,78 +28,34 @@ fn along_arc(brush: Brush, end: Point, share: F64) -> Point {
   start + (end - start) * share - xy(0.0, 4.0 * peak * share * (1.0 - share))
 }
 
-// The aim's label keeps clear of what's taken, and is left out if there's no room for it.
-pub fn draw_aim(
-  brush: Brush,
-  aim: Aim,
-  foreseen: Forecast?,
-  cells: [Cell],
-  looks: [Look],
-  taken: [Patch],
-) {
+pub fn draw_aim(brush: Brush, aim: Aim, has_forecast: Bool, looks: [Look], label: Label?) {
   landing = aim.landing()
-  height = looks[landing].height
-  end = surface(brush, landing, height)
-  dots = 12 + aim.strength / 4
+  end = surface(brush, landing, looks[landing].height)
+  draw_arc(brush, end, aim.strength)
+
+  // A forecast's marks show the spread better than a ring does.
+  if not has_forecast { brush.ring(end, usual_spread(aim.size), "#ffe2a8a0") }
+  draw_target(brush, brush.camera.project(center(landing), looks[landing].height), has_forecast)
+  if label is some(fitted) { fitted.draw(brush) }
+}
+
+fn draw_arc(brush: Brush, end: Point, strength: Strength) {
+  dots = 12 + strength / 4
   for dot in 0..dots {
     share = (F64(dot) + brush.seconds.floor_mod(1.0)) / F64(dots)
     brush.disc(along_arc(brush, end, share), 1.0 + brush.camera.scale * 0.03, "#ffe2a8d0")
   }
-
-  if foreseen is none { brush.ring(end, usual_spread(aim.size), "#ffe2a8a0") }
-  top = brush.camera.project(center(landing), height)
-  target = brush.hexagon(top, size: 0.94)
-  brush.fill(target, "#ffb04a80")
-  if foreseen is none {
-    brush.line(target, "#fff1cf", 2.0, is_closed: true)
-  } else {
-    // An outline would be taken for one of the forecast's marks, so the target gets a cross.
-    for arm in [xy(0.2, 0.2), xy(0.2, -0.2)].map(arm => brush.camera.offset(arm)) {
-      brush.line([top - arm, top + arm], "#fff1cf", 2.0)
-    }
-  }
-
-  // On a tall canvas the road runs downward, so the label goes above, clear of what lies ahead.
-  gap = brush.camera.scale * 0.9 + 12.0
-  text = words.describe(cells[landing])
-  middle = end + xy(0.0, if brush.camera.is_tall { -gap } else { gap })
-  var lines: List<Text> = [text]
-  if foreseen is some(Forecast { ending, .. }) {
-    lines.push("→ {words.describe(ending.seabed.cells[landing])}")
-  }
-
-  // Where one long line doesn't fit, two short ones may.
-  if not draw_label(brush, [lines.join(" ")], label_size, middle, taken) and lines.size > 1 {
-    _ = draw_label(brush, lines, small_label_size, middle, taken)
-  }
 }
 
-// Returns false if there's no room for it.
-fn draw_label(
-  brush: Brush,
-  lines: [Text],
-  letter_size: F64,
-  middle: Point,
-  taken: [Patch],
-) -> Bool {
-  var size = Point {}
-  for line in lines {
-    needed = brush.measure_tag(line, letter_size)
-    size = xy(max(size.x, needed.x), size.y + needed.y)
-  }
+fn draw_target(brush: Brush, top: Point, has_forecast: Bool) {
+  outline = brush.hexagon(top, size: 0.94)
+  brush.fill(outline, "#ffb04a80")
+  if not has_forecast { return brush.line(outline, "#fff1cf", 2.0, is_closed: true) }
 
-  patch = Patch.around(middle, size).moved_clear(brush.camera.canvas(), taken) else return false
-  for at, line in lines {
-    height = patch.height / lines.size
-    brush.tag(
-      Patch { ..patch, top: patch.top + at * height, height },
-      line,
-      "#0c1a2ed0",
-      letter_size,
-    )
+  // An outline would be taken for one of the forecast's marks, so the target gets a cross.
+  for arm in [xy(0.2, 0.2), xy(0.2, -0.2)].map(arm => brush.camera.offset(arm)) {
+    brush.line([top - arm, top + arm], "#fff1cf", 2.0)
   }
-
-  true
 }
 
 pub fn draw_blob(brush: Brush, blob: Blob, height: F64, tick_share: F64) {

@@ -4,8 +4,7 @@ import ./playing {
   set_aim, spot, text_of,
 }
 import ./rules/aim { BlobSize }
-import ./rules/fixtures { built }
-import ./rules/levels { levels }
+import ./rules/fixtures { built, drowned_crater, the_shallows, white_cliffs }
 
 with test_tabs
 
@@ -37,7 +36,7 @@ fn line_for(tab: BrowserTab, direction: Int, strength: Int, size: BlobSize) -> T
 test "a win that's foretold earns nothing until it's thrown, and Skip takes the goat across" {
   set_time_limit(120s)
   tab = open_game(width: 400, height: 600)
-  load(tab, built(levels[0], [(4, 48, :large), (23, 12, :small), (14, 26, :large)]))
+  load(tab, built(the_shallows, [(4, 48, :large), (23, 12, :small), (14, 26, :large)]))
   expect line_for(tab, 3, 68, :small).starts_with("The gap would be 1 cell,")
   expect line_for(tab, 3, 68, :medium)
     == "The goat would cross in 17 steps for 2 stars, with 3/6 broad columns."
@@ -76,14 +75,14 @@ test "a forecast leaves the goals, the lava, Undo and what's saved as they are" 
   expect line_for(tab, 4, 48, :large) == "The gap would be 7 cells, with 2/6 broad columns."
   expect text_of(tab, "#target, .goals li + li, #reserve")
     == "Target: 2 deep|0 throws, par 5|0/6 broad columns|270 of 270"
-  expect text_of(tab, "#report") == levels[0].hint
+  expect text_of(tab, "#report") == the_shallows.hint
   expect tab.is_disabled("Undo") and tab.stored_keys(:local).is_empty()
 }
 
 test "the last lava brings a warning only if the goat would fail" {
   set_time_limit(120s)
   tab = open_game(width: 400, height: 600)
-  load(tab, built(levels[0], [(4, 48, :large), (14, 26, :large), (3, 68, :large)]))
+  load(tab, built(the_shallows, [(4, 48, :large), (14, 26, :large), (3, 68, :large)]))
   expect line_for(tab, -40, 40, :medium) == "The gap would be 2 cells, with 6/6 broad columns."
   expect line_for(tab, -40, 40, :large)
     == "Last lava! The gap would be 2 cells, with 6/6 broad columns."
@@ -94,7 +93,7 @@ test "the last lava brings a warning only if the goat would fail" {
 test "a goat that failed at the cliffs is foretold to cross, once there's a stair" {
   set_time_limit(120s)
   tab = open_game(width: 400, height: 600)
-  load(tab, built(levels[2], [(19, 16, :large), (11, 36, :large), (8, 51, :large)]))
+  load(tab, built(white_cliffs, [(19, 16, :large), (11, 36, :large), (8, 51, :large)]))
   for key in ["g", "s"] { tab.press(key) }
   expect line_for(tab, 4, 58, :large)
     == "The goat would cross in 16 steps for 3 stars, with 12/12 broad columns."
@@ -192,10 +191,10 @@ test "the lines and their buttons fit, and the map stays put whatever they say" 
   tab.press("3")
   point_at(tab, spot(tab, 13, 7, -2))
   expect tab.is_visible("The gap would be 7 cells, with 2/6 broad columns.")
-    and tab.is_visible(levels[0].hint)
+    and tab.is_visible(the_shallows.hint)
   expect_lines_in_view(tab)
 
-  load(tab, built(levels[0], [(4, 48, :large), (14, 26, :large), (3, 68, :large)]))
+  load(tab, built(the_shallows, [(4, 48, :large), (14, 26, :large), (3, 68, :large)]))
   tab.press("3")
   for (column, row, depth, start) in [(10, 0, 9, "Last lava!"), (6, 8, 2, "The goat would cross")] {
     point_at(tab, spot(tab, column, row, -depth))
@@ -206,7 +205,7 @@ test "the lines and their buttons fit, and the map stays put whatever they say" 
   // These are the longest reports, without a button and with one.
   load(
     tab,
-    built(levels[5], [(30, 16, BlobSize.large)] + List.filled(3, (-20, 100, BlobSize.large))),
+    built(drowned_crater, [(30, 16, BlobSize.large)] + List.filled(3, (-20, 100, BlobSize.large))),
   )
   point_at(tab, spot(tab, 16, 14, -9))
   for keys in [["3", "g", "s"], ["3", "l", "s"]] {

@@ -1,9 +1,9 @@
 import test_tabs { BrowserTab, TestColor, css, wait }
-import ./rules/aim { BlobSize }
-import ./rules/grid { Point, center, place_at }
 import ./playing {
   click_at, color_at, fail_at_the_cliffs, lob, open_game, point_at, sea, spot, text_of,
 }
+import ./rules/aim { BlobSize }
+import ./rules/grid { Point, center, place_at }
 import ./scene/camera { Camera }
 
 with test_tabs

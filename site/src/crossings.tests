@@ -4,10 +4,9 @@ import ./playing {
   goat_white, load, lob, lob_by_aim, open_game, sea, set_aim, spot, text_of,
 }
 import ./rules/aim { Aim }
-import ./rules/fixtures { built }
+import ./rules/fixtures { built, white_cliffs }
 import ./rules/game { Game }
 import ./rules/grid { Point, center, place_at }
-import ./rules/levels { levels }
 import ./scene/camera { Camera }
 import ./scene/goat { stuck_patch }
 import ./scene/looks { Look }
@@ -97,7 +96,7 @@ test "a road that's half built is still there after a look at another crossing" 
 
 // The game that the page should have, with this many ticks after each throw.
 fn failed_at_the_cliffs(pause: Int = 72) -> Game {
-  var game = Game(levels[2])
+  var game = Game(white_cliffs)
   for (direction, strength) in aims_to_the_cliffs {
     game.throw(Aim { direction, strength, size: :large })
     for _ in 0..pause { _ = game.tick() }
@@ -165,7 +164,7 @@ test "on a phone, the goat that failed can be seen, and every tag can be read" {
 test "the tags can be read through a forecast that lies on them" {
   set_time_limit(180s)
   tab = open_game(width: 375, height: 553)
-  load(tab, built(levels[2], [(19, 16, :large), (11, 36, :large), (8, 51, :large)]))
+  load(tab, built(white_cliffs, [(19, 16, :large), (11, 36, :large), (8, 51, :large)]))
   for key in ["g", "s"] { tab.press(key) }
   for (direction, strength) in [(4, 58), (8, 56)] {
     set_aim(tab, direction, strength, :large)

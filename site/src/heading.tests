@@ -1,6 +1,6 @@
 import random
 import test_tabs { BrowserTab, css, wait }
-import ./playing { choose_crossing, lob_by_aim, open_game, text_of }
+import ./playing { choose_crossing, lob_by_aim, open_game }
 
 with test_tabs
 

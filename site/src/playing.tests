@@ -2,11 +2,11 @@
 import json
 import test_tabs { BrowserTab, TestColor, css, open_blank_tab, wait }
 import ./rules/aim { Aim, BlobSize }
-import ./rules/grid { Place, Point, center, place_at }
 import ./rules/game { Game }
+import ./rules/grid { Place, Point, center, place_at }
 import ./rules/road { Road }
-import ./scene/looks { Look }
 import ./scene/camera { Camera }
+import ./scene/looks { Look }
 
 pub const sea = css("canvas")
 pub const goat_white = TestColor { r: 255, g: 250, b: 240, a: 255 }

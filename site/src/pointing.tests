@@ -5,8 +5,7 @@ import test_tabs { BrowserTab, css, wait }
 import ./playing {
   aim_of, choose_crossing, click_at, load, open_game, point_at, sea, spot, text_of,
 }
-import ./rules/aim { Aim }
-import ./rules/fixtures { built }
+import ./rules/fixtures { built, giants_stair, the_shallows }
 import ./rules/gap { revealed }
 import ./rules/grid { Point, center }
 import ./rules/levels { levels }
@@ -96,7 +95,7 @@ test "a diamond that appears under a mouse or a finger gets its throw, as the fo
 
 // One Whopper from a win in The Shallows, with the pointer at (0, 55) and the aim at (0, 59).
 fn nudge_the_last_throw(tab: BrowserTab) {
-  load(tab, built(levels[0], [(4, 48, :large), (12, 31, :large), (23, 12, :large)]))
+  load(tab, built(the_shallows, [(4, 48, :large), (12, 31, :large), (23, 12, :large)]))
   tab.press("3")
   expect aim_from(tab, 840.0, 370.0) == (0, 55)
   for _ in 0..2 { tab.press("right") }
@@ -140,7 +139,7 @@ test "whatever is done while the mouse rests, its click throws the aim that's sh
   has_forecast = each(true, false)
   var rng = random.new(1)
   tab = open_game(width: 400, height: 600)
-  load(tab, Road(levels[6]))
+  load(tab, Road(giants_stair))
   tab.press("1")
   if not has_forecast { tab.press("f") }
   for _ in 0..12 {

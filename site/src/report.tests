@@ -3,12 +3,14 @@ import ./playing {
   cells_with, footprint_gold, gap_ink, load, lob_by_aim, open_game, sea, set_aim, text_of,
 }
 import ./rules/aim { BlobSize }
-import ./rules/fixtures { built, strait }
-import ./rules/gap { revealed }
+import ./rules/fixtures {
+  built, drowned_crater, giants_stair, serpents_back, strait, the_shallows, the_trench,
+  white_cliffs,
+}
 import ./rules/game { Game }
+import ./rules/gap { revealed }
 import ./rules/grid { Place, Point, cell_count, neighbors }
 import ./rules/level { Level, goat_home }
-import ./rules/levels { levels }
 import ./words
 
 with test_tabs
@@ -21,7 +23,7 @@ fn after_the_goat(take game: Game) -> Game {
 
 test "a gap is counted and marked, through a reload too, until the next throw" {
   set_time_limit(240s)
-  road = built(levels[0], [(14, 26, :large), (3, 60, :large)])
+  road = built(the_shallows, [(14, 26, :large), (3, 60, :large)])
   tab = open_game()
   load(tab, road)
   tab.click("Send the goat")
@@ -42,7 +44,7 @@ test "a gap is counted and marked, through a reload too, until the next throw" {
 
 test "a report gives both the gap and the red steps" {
   set_time_limit(120s)
-  road = built(levels[5], [(30, 16, :large)])
+  road = built(drowned_crater, [(30, 16, :large)])
   trek = after_the_goat(road.game).verdict() else panic("the goat has tried")
   expect Set.of(trek.steep_steps.map(step => step.to)).size == 1
   tab = open_game()
@@ -61,7 +63,7 @@ fn send_and_skip(tab: BrowserTab) {
 test "the report gives the climb, which the forecast doesn't mention" {
   set_time_limit(120s)
   tab = open_game(width: 400, height: 600)
-  load(tab, built(levels[0], [(4, 48, :large), (12, 31, :large), (23, 12, :large)]))
+  load(tab, built(the_shallows, [(4, 48, :large), (12, 31, :large), (23, 12, :large)]))
   set_aim(tab, 3, 68, :large)
   expect text_of(tab, "#forecast")
     == "The goat would cross in 17 steps for 3 stars, with 8/6 broad columns."
@@ -98,7 +100,7 @@ fn rises_along(game: Game, way: [Place]) -> Int {
 
 test "the footprints lie on a way with the climb that's reported" {
   set_time_limit(180s)
-  road = built(levels[3], [
+  road = built(the_trench, [
     (-10, 41, :large), (-23, 12, :large), (0, 65, :large), (-8, 51, :large), (-14, 26, :large),
   ])
   tab = open_game()
@@ -112,7 +114,7 @@ test "the footprints lie on a way with the climb that's reported" {
 
 test "the report and the footprints are the same after waiting, after Skip and after a reload" {
   set_time_limit(240s)
-  road = built(levels[4], [
+  road = built(serpents_back, [
     (-4, 58, :large), (7, 28, :large), (-5, 43, :medium), (16, 21, :large), (0, 65, :large),
     (0, 45, :large), (30, 16, :medium),
   ])
@@ -136,7 +138,7 @@ test "in the smallest windows, the whole report has its button beside it, and th
   (width, height) = each((390, 800), (375, 553), (640, 360))
   tab = open_game(width: width, height: height)
   map = tab.bounding_box(sea)
-  load(tab, built(levels[2], [
+  load(tab, built(white_cliffs, [
     (4, 58, :large), (10, 41, :large), (11, 59, :large), (16, 21, :large),
   ]))
   send_and_skip(tab)
@@ -149,7 +151,7 @@ test "in the smallest windows, the whole report has its button beside it, and th
   aims = [(3, 83), (7, 93), (22, 25), (8, 51), (7, 65), (30, 16), (-2, 93)]
   load(
     tab,
-    built(levels[6], aims.map(((direction, strength)) => (direction, strength, BlobSize.large))),
+    built(giants_stair, aims.map(((direction, strength)) => (direction, strength, BlobSize.large))),
   )
   send_and_skip(tab)
   expect tab.is_visible("See all your stars") and tab.bounding_box(sea) == map
@@ -167,11 +169,12 @@ test "the crossing's hint stands until the second throw, and Undo brings it back
   tab = open_game(width: 1280, height: 800)
   lob_by_aim(tab, 4, 48, :large)
   wait(2s)
-  expect text_of(tab, "#target") == "Target: molten" and text_of(tab, "#report") == levels[0].hint
+  expect text_of(tab, "#target") == "Target: molten"
+    and text_of(tab, "#report") == the_shallows.hint
   tab.click("Skip")
   lob_by_aim(tab, 12, 31, :large)
   expect text_of(tab, "#report")
     == "The goat sets out when the lava runs out. If the road looks ready, send it now."
   tab.click("Undo")
-  expect text_of(tab, "#report") == levels[0].hint
+  expect text_of(tab, "#report") == the_shallows.hint
 }

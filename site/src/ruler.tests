@@ -1,8 +1,8 @@
 // Tests that the ruler's heights can be read.
 import test_tabs { BrowserTab, TestColor, wait }
 import ./playing { choose_crossing, color_at, open_game, sea }
-import ./rules/grid { Place, Point, center, place_at }
-import ./rules/levels { levels }
+import ./rules/fixtures { giants_stair, the_shallows }
+import ./rules/grid { Point, center, place_at }
 import ./scene/camera { Camera }
 
 with test_tabs
@@ -21,7 +21,7 @@ fn has_clear_sign(tab: BrowserTab, label: Point) -> Bool {
 
 test "a depth behind the goat's head or the flag keeps its sign" {
   set_time_limit(120s)
-  (level, column, row) = each((levels[0], 5, 7), (levels[6], 5, 7), (levels[6], 21, 2))
+  (level, column, row) = each((the_shallows, 5, 7), (giants_stair, 5, 7), (giants_stair, 21, 2))
   tab = open_game(width: 1280, height: 800)
   tab.set_reduced_motion(true)
   choose_crossing(tab, level.name)
@@ -38,7 +38,7 @@ test "a depth behind the goat's head or the flag keeps its sign" {
 
 test "every depth keeps its sign, over the goat, flag, volcano, sunlight, aim and marks" {
   set_time_limit(240s)
-  level = levels[6]
+  level = giants_stair
   tab = open_game(width: 1280, height: 800)
   choose_crossing(tab, level.name)
   for key in ["g", "s", "h"] { tab.press(key) }

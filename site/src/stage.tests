@@ -4,9 +4,9 @@ import ./playing {
   spot, text_of,
 }
 import ./rules/aim { Aim }
+import ./rules/fixtures { serpents_back, the_shallows }
 import ./rules/forecast { Fate, foresee }
 import ./rules/grid { Point, center, columns, place_at, rows }
-import ./rules/levels { levels }
 import ./rules/road { Road }
 
 with test_tabs
@@ -32,7 +32,7 @@ test "in any window, each side of the map has a reef on the canvas, and its cell
   tab = open_game(width: width, height: height)
 
   // This crossing is deep all round, so its cells are drawn the farthest toward the front.
-  level = levels[4]
+  level = serpents_back
   choose_crossing(tab, level.name)
 
   // With the ruler on, a forecast's long label would lie on the reef where it's sampled.
@@ -67,7 +67,7 @@ const column_green = TestColor { r: 196, g: 255, b: 112, a: 255 }
 
 test "each cell that would gain rock has the mark of its fate, until the forecast is turned off" {
   set_time_limit(240s)
-  road = Road(levels[0])
+  road = Road(the_shallows)
   foreseen =
     foresee(road, Aim { direction: 4, strength: 48, size: :large }) else panic("there's lava")
   tab = open_game(width: 1280, height: 800)
@@ -95,7 +95,7 @@ test "in the smallest windows, a forecast that lies on the gap hides none of its
   for (width, height) in [(390, 800), (375, 553), (640, 360)] {
     tab.resize(width, height, pixel_ratio: 2.0)
     wait(250ms)
-    expect cells_with(tab, Road(levels[0]).game, gap_ink, Point {}).size == 12
+    expect cells_with(tab, Road(the_shallows).game, gap_ink, Point {}).size == 12
   }
 }
 

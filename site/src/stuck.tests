@@ -1,10 +1,9 @@
 // Tests that a goat that failed can be seen.
 import test_tabs { BoundingBox, BrowserTab, css, wait }
 import ./playing { color_at, goat_white, load, open_game, sea, text_of }
-import ./rules/fixtures { built }
+import ./rules/fixtures { built, giants_stair, the_trench }
 import ./rules/game { Game }
 import ./rules/grid { Point, center }
-import ./rules/levels { levels }
 import ./scene/camera { Camera }
 import ./scene/goat { stuck_at }
 
@@ -31,7 +30,7 @@ fn expect_goat_in_view(tab: BrowserTab, game: Game) {
 
 test "a goat that failed at the top of The Trench is clear of the goals" {
   set_time_limit(180s)
-  road = built(levels[3], [
+  road = built(the_trench, [
     (-51, 18, :large), (51, 18, :small), (7, 61, :small), (90, 7, :small), (-60, 20, :large),
     (26, 59, :small), (0, 65, :large), (38, 47, :small), (-60, 15, :large), (-60, 20, :medium),
     (-60, 15, :large),
@@ -47,8 +46,8 @@ test "a goat that failed at the top of The Trench is clear of the goals" {
 test "in the smallest windows, a goat that failed high on the map is in plain view" {
   set_time_limit(240s)
   var road = each(
-    built(levels[3], [(-52, 23, :large), (-60, 15, :large), (-60, 15, :large)]),
-    built(levels[6], [
+    built(the_trench, [(-52, 23, :large), (-60, 15, :large), (-60, 15, :large)]),
+    built(giants_stair, [
       (-72, 14, :large), (-73, 18, :large), (-67, 22, :large), (-67, 22, :large), (-76, 25, :large),
       (-85, 26, :large), (-69, 10, :large),
     ]),

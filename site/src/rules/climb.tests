@@ -1,8 +1,8 @@
 import ./aim { BlobSize }
 import ./cell { Cell }
-import ./fixtures { built, flat, middle, rough }
+import ./fixtures { built, flat, middle, rough, the_shallows, the_trench, white_cliffs }
 import ./goat { Trek, try_crossing }
-import ./levels { levels }
+import ./level { Level }
 import ./stars { earned }
 
 fn climb_over(heights: [Int]) -> Int {
@@ -36,39 +36,39 @@ test "it goes over a hump if the way round is longer" {
 }
 
 // The goat's try, its climb and the number of stars, once these throws have each cooled.
-fn tried(level: Int, throws: [(Int, Int, BlobSize)]) -> (Trek, Int, Int) {
-  var road = built(levels[level], throws)
+fn tried(level: Level, throws: [(Int, Int, BlobSize)]) -> (Trek, Int, Int) {
+  var road = built(level, throws)
   road.finish()
   trek = road.game.verdict() else panic("the goat has tried")
   (trek, climb_along(road.game.seabed, trek.path), earned(road.game).size)
 }
 
-fn steps_climb_and_stars(level: Int, throws: [(Int, Int, BlobSize)]) -> (Int, Int, Int) {
+fn steps_climb_and_stars(level: Level, throws: [(Int, Int, BlobSize)]) -> (Int, Int, Int) {
   (trek, climb, stars) = tried(level, throws)
   (trek.steps(), climb, stars)
 }
 
 test steps_climb_and_stars {
-  0, [(4, 48, :large), (12, 31, :large), (23, 12, :large), (3, 68, :large)]  => (17, 3, 3)
-  0, [(4, 48, :large), (23, 12, :small), (14, 26, :large), (3, 68, :large)]  => (17, 5, 3)
-  2, [(4, 58, :large), (10, 41, :large), (11, 59, :large), (16, 21, :large)] => (16, 7, 2)
+  the_shallows, [(4, 48, :large), (12, 31, :large), (23, 12, :large), (3, 68, :large)]  => (17, 3, 3)
+  the_shallows, [(4, 48, :large), (23, 12, :small), (14, 26, :large), (3, 68, :large)]  => (17, 5, 3)
+  white_cliffs, [(4, 58, :large), (10, 41, :large), (11, 59, :large), (16, 21, :large)] => (16, 7, 2)
 }
 
 test "the goat adds no step to a road where one more would save a climb of 1" {
   (trek, climb, _) =
-    tried(0, [(11, 29, :large), (5, 71, :large), (5, 48, :large), (20, 12, :large)])
+    tried(the_shallows, [(11, 29, :large), (5, 71, :large), (5, 48, :large), (20, 12, :large)])
   expect trek.steps() == 17 and climb == 4
 }
 
 test "the goat adds no step in The Trench, where two more would save a climb of 3" {
-  (trek, climb, _) = tried(3, [
+  (trek, climb, _) = tried(the_trench, [
     (-10, 41, :large), (-11, 13, :large), (0, 65, :large), (-8, 51, :large), (-6, 33, :large),
   ])
   expect trek.has_crossed and trek.steps() == 21 and climb == 7
 }
 
 test "a goat that fails at the cliffs walks as it did before it minded climbing" {
-  (trek, _, _) = tried(2, [(19, 16, :large), (11, 36, :large), (8, 51, :large)])
+  (trek, _, _) = tried(white_cliffs, [(19, 16, :large), (11, 36, :large), (8, 51, :large)])
   expect trek.path == [210, 188, 189, 190, 191, 192, 193, 194, 195, 196, 197, 198, 199, 200]
   expect Set.of(trek.steep_steps.map(step => step.to)).size == 4
 }

@@ -1,10 +1,22 @@
-// Maps for the tests of the rules.
+// Maps, crossings and roads for the tests.
 import random
 import ./aim { BlobSize }
 import ./cell { Cell }
 import ./grid { cell_count, place_at, rows }
 import ./level { Level }
+import ./levels { levels }
 import ./road { Road }
+
+fn crossing(name: Str) -> Level {
+  levels.first_where(level => level.name == name) else panic("no crossing has that name")
+}
+
+pub const the_shallows = crossing("The Shallows")
+pub const white_cliffs = crossing("White Cliffs")
+pub const the_trench = crossing("The Trench")
+pub const serpents_back = crossing("Serpent's Back")
+pub const drowned_crater = crossing("Drowned Crater")
+pub const giants_stair = crossing("Giant's Stair")
 
 pub const middle = place_at(11, 7)
 

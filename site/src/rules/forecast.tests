@@ -1,6 +1,5 @@
 import ./aim { BlobSize }
-import ./fixtures { built, strait }
-import ./levels { levels }
+import ./fixtures { built, strait, the_shallows, white_cliffs }
 import ./stars { broad_columns }
 
 fn foreseen(road: Road, direction: Int, strength: Int, size: BlobSize) -> Forecast {
@@ -13,15 +12,15 @@ fn Forecast.tally(self) -> List<Int> {
 }
 
 test "a first throw into The Shallows" {
-  whopper = foreseen(Road(levels[0]), 4, 48, :large)
+  whopper = foreseen(Road(the_shallows), 4, 48, :large)
   expect whopper.tally() == [12, 9, 2] and whopper.gap.size == 7
-  spit = foreseen(Road(levels[0]), 4, 48, :small)
+  spit = foreseen(Road(the_shallows), 4, 48, :small)
   expect spit.tally() == [6, 1, 0] and spit.gap.size == 11
 }
 
 test "lava that's still in the air is part of the forecast" {
   (cools, broad, marked) = each((true, 12, 25), (false, 20, 63))
-  var road = Road(levels[2])
+  var road = Road(white_cliffs)
   for (direction, strength) in [(19, 16), (11, 36)] {
     road.make(:throw(direction, strength, :large))
     if cools { road.settle() }
@@ -33,7 +32,7 @@ test "lava that's still in the air is part of the forecast" {
 }
 
 test "a last blob is foreseen as short as it would be" {
-  road = built(levels[0], [(4, 48, :large), (14, 26, :large), (3, 68, :large)])
+  road = built(the_shallows, [(4, 48, :large), (14, 26, :large), (3, 68, :large)])
   forecast = foreseen(road, 23, 12, :large)
   expect road.game.reserve == 60 and forecast.gains.size == 22
   expect forecast.ending.seabed.cells.sum(cell => cell.rock) == 270

@@ -1,9 +1,8 @@
-import ./fixtures { flat, middle, rough }
+import ./fixtures { flat, middle, rough, the_trench }
 import ./grid { place_at }
-import ./levels { levels }
 
 test "in The Trench, the gap goes round by the narrow place, though straight across is shorter" {
-  var game = Game(levels[3])
+  var game = Game(the_trench)
   game.call_goat()
   while game.verdict() is none {
     expect revealed(game).is_empty()

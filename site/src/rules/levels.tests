@@ -1,4 +1,5 @@
 import ./aim { Aim, BlobSize }
+import ./fixtures { giants_stair, the_shallows }
 import ./game { Game }
 import ./stars { Star }
 
@@ -44,17 +45,17 @@ test "a road of Spits is thrifty, but slow to build and slender" {
   spits: List<(Int, Int, BlobSize)> = [
     (15, 7), (15, 7), (13, 8), (13, 8), (10, 8), (8, 8), (10, 8), (6, 8), (8, 8),
   ].map(((column, row)) => (column, row, BlobSize.small))
-  expect play(levels[0], spits) == [:crossing]
+  expect play(the_shallows, spits) == [:crossing]
 }
 
 test "par earns its star, and one more throw loses that star alone" {
   wasted: List<(Int, Int, BlobSize)> = [(10, 0, :small), (10, 0, :small)]
-  expect play(levels[0], wasted[..1] + solutions[0]) == [:crossing, :par, :masonry]
-  expect play(levels[0], wasted + solutions[0]) == [:crossing, :masonry]
+  expect play(the_shallows, wasted[..1] + solutions[0]) == [:crossing, :par, :masonry]
+  expect play(the_shallows, wasted + solutions[0]) == [:crossing, :masonry]
 }
 
 test "a heap that's taller than the volcano doesn't run onto it" {
-  var game = Game(levels[each(0, 6)])
+  var game = Game(each(the_shallows, giants_stair))
   while game.can_throw() { game.throw(Aim { direction: 0, strength: 0, size: :large }) }
   while not game.is_still() {
     _ = game.tick()

@@ -1,5 +1,5 @@
+import ../rules/fixtures { giants_stair }
 import ../rules/grid { place_at }
-import ../rules/levels { levels }
 
 test "on a level seabed, every cell is on the canvas and can be pointed at" {
   (width, height) = each((1280.0, 640.0), (390.0, 560.0), (800.0, 280.0), (2500.0, 1200.0))
@@ -14,6 +14,6 @@ test "on a level seabed, every cell is on the canvas and can be pointed at" {
 
 test "a cliff hides the sea behind it, and its wall is part of it" {
   camera = Camera(1280.0, 640.0)
-  (cells, stack) = (levels[6].cells(), place_at(12, 3))
+  (cells, stack) = (giants_stair.cells(), place_at(12, 3))
   expect camera.place_under(camera.project(center(stack), each(8.0, 3.0)), cells) == stack
 }

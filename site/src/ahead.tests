@@ -1,10 +1,11 @@
 import test_tabs { BrowserTab, css, wait }
 import ./playing {
-  aims_to_the_cliffs, choose_crossing, color_at, load, lob, lob_by_aim, open_game, point_at, sea,
-  set_aim, spot, text_of,
+  choose_crossing, color_at, load, lob_at, lob_by_aim, open_game, point_at, sea, set_aim, spot,
+  text_of,
 }
 import ./rules/aim { BlobSize }
-import ./rules/fixtures { built, drowned_crater, the_shallows, white_cliffs }
+import ./rules/fixtures { built, drowned_crater, the_shallows, throws_to_the_cliffs, white_cliffs }
+import ./rules/grid { place_at }
 
 with test_tabs
 
@@ -12,9 +13,9 @@ test "Skip cools each throw as waiting does, through a reload too, and is no ste
   set_time_limit(120s)
   tab = open_game(width: 400, height: 600)
   choose_crossing(tab, "White Cliffs")
-  for (direction, strength) in aims_to_the_cliffs {
+  for (direction, strength, size) in throws_to_the_cliffs {
     expect tab.is_disabled("Skip")
-    lob_by_aim(tab, direction, strength, :large)
+    lob_by_aim(tab, direction, strength, size)
     tab.click("Skip")
   }
 
@@ -59,7 +60,7 @@ test "a win that's foretold earns nothing until it's thrown, and Skip takes the 
 test "after Skip, the rock is drawn cool at once" {
   set_time_limit(120s)
   tab = open_game()
-  lob(tab, 12, 8, :medium)
+  lob_at(tab, place_at(12, 8), :medium)
   tab.type("Strength", "0")
   wait(2s)
   tab.click("Skip")
@@ -93,7 +94,7 @@ test "the last lava brings a warning only if the goat would fail" {
 test "a goat that failed at the cliffs is foretold to cross, once there's a stair" {
   set_time_limit(120s)
   tab = open_game(width: 400, height: 600)
-  load(tab, built(white_cliffs, [(19, 16, :large), (11, 36, :large), (8, 51, :large)]))
+  load(tab, built(white_cliffs, throws_to_the_cliffs))
   for key in ["g", "s"] { tab.press(key) }
   expect line_for(tab, 4, 58, :large)
     == "The goat would cross in 16 steps for 3 stars, with 12/12 broad columns."

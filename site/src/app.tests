@@ -1,6 +1,6 @@
 import test_tabs { BrowserTab, TestColor, css, wait }
 import ./playing {
-  click_at, color_at, fail_at_the_cliffs, lob, open_game, point_at, sea, spot, text_of,
+  click_at, color_at, fail_at_the_cliffs, lob_at, open_game, point_at, sea, spot, text_of,
 }
 import ./rules/aim { BlobSize }
 import ./rules/grid { Point, center, place_at }
@@ -36,7 +36,7 @@ test "a Spit is drawn as dark, slender columns, and a Whopper's middle as a pale
   (size, height, grain, darkest, palest) =
     each((BlobSize.small, 2, "slender", 80, 101), (BlobSize.large, 3, "broad", 149, 184))
   tab = open_game()
-  lob(tab, 12, 8, size)
+  lob_at(tab, place_at(12, 8), size)
   wait(10s)
   expect text_of(tab, "#target") == "Target: {height} high, {grain}"
   tab.type("Strength", "0")
@@ -270,8 +270,8 @@ test "wherever the volcano's cone is painted, a click throws nothing" {
 test "the ruler lets the pointer through the volcano, and a heap in front of it needs no ruler" {
   set_time_limit(120s)
   tab = open_game()
-  lob(tab, 2, 8, :large)
-  lob(tab, 2, 8, :large)
+  lob_at(tab, place_at(2, 8), :large)
+  lob_at(tab, place_at(2, 8), :large)
   wait(9s)
   tab.type("Direction", "0")
   point_at(tab, spot(tab, 2, 6, 2) + Point { y: 18.0 })

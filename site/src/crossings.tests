@@ -1,10 +1,10 @@
 import test_tabs { BrowserTab, becomes_true, css, wait }
 import ./playing {
-  aims_to_the_cliffs, bridge_the_shallows, choose_crossing, color_at, fail_at_the_cliffs,
-  goat_white, load, lob, lob_by_aim, open_game, sea, set_aim, spot, text_of,
+  bridge_the_shallows, choose_crossing, color_at, fail_at_the_cliffs, goat_white, load, lob_at,
+  lob_by_aim, open_game, sea, set_aim, spot, text_of,
 }
 import ./rules/aim { Aim }
-import ./rules/fixtures { built, white_cliffs }
+import ./rules/fixtures { after_the_goat, built, throws_to_the_cliffs, trek_of, white_cliffs }
 import ./rules/game { Game }
 import ./rules/grid { Point, center, place_at }
 import ./scene/camera { Camera }
@@ -33,7 +33,7 @@ test "a win earns stars that outlast a reload, and leads to the next crossing" {
 test "a worse try takes no star away, even one that another tab has saved unnoticed" {
   set_time_limit(180s)
   tab = open_game()
-  for _ in 0..2 { lob(tab, 10, 0, :small) }
+  for _ in 0..2 { lob_at(tab, place_at(10, 0), :small) }
   bridge_the_shallows(tab)
   saved = `{"stars":{"The Shallows":["crossing","par"],"The Trench":["crossing"]}}`
   tab.store(:local, "causeway", saved, is_heard: false)
@@ -51,7 +51,7 @@ test "a road that stops at the cliffs earns nothing, and the steep steps turn re
   tab = open_game()
   tab.click("Crossings")
   tab.click("White Cliffs, 0 stars")
-  for column in [7, 11, 14] { lob(tab, column, 8, :large) }
+  for column in [7, 11, 14] { lob_at(tab, place_at(column, 8), :large) }
   tab.click("Send the goat")
   wait(1s)
   cliff_top = spot(tab, 16, 7, 7) + Point { x: 15.0 }
@@ -59,7 +59,7 @@ test "a road that stops at the cliffs earns nothing, and the steep steps turn re
   wait(12s)
   expect text_of(tab, "#report").contains("The red steps are too steep, as its limit is 2.")
   expect color_at(tab, cliff_top).r > color_at(tab, cliff_top).g + 30
-  expect_four_clear_tags(tab, failed_at_the_cliffs(pause: 0))
+  expect_four_clear_tags(tab, expected_game(pause: 0))
   expect text_of(tab, ".goals .lit") == ""
   tab.click("Crossings")
   expect tab.is_visible("White Cliffs, 0 stars")
@@ -67,7 +67,7 @@ test "a road that stops at the cliffs earns nothing, and the steep steps turn re
 
 test "choosing the open crossing keeps its game, and another leaves the blobs behind" {
   tab = open_game()
-  lob(tab, 12, 8, :large)
+  lob_at(tab, place_at(12, 8), :large)
   tab.click("Crossings")
   tab.click("The Shallows, 0 stars")
   expect text_of(tab, "#reserve") == "200 of 270"
@@ -87,30 +87,28 @@ test "a save that makes no sense opens the first crossing" {
 test "a road that's half built is still there after a look at another crossing" {
   set_time_limit(120s)
   tab = open_game()
-  lob(tab, 12, 8, :small)
+  lob_at(tab, place_at(12, 8), :small)
   wait(4s)
   choose_crossing(tab, "The Trench")
   choose_crossing(tab, "The Shallows")
   expect text_of(tab, "#target, #reserve") == "Target: 2 high, slender|260 of 270"
 }
 
-// The game that the page should have, with this many ticks after each throw.
-fn failed_at_the_cliffs(pause: Int = 72) -> Game {
+// The game that the page should have at White Cliffs, with this many ticks after each throw.
+fn expected_game(pause: Int = 72) -> Game {
   var game = Game(white_cliffs)
-  for (direction, strength) in aims_to_the_cliffs {
-    game.throw(Aim { direction, strength, size: :large })
+  for (direction, strength, size) in throws_to_the_cliffs {
+    game.throw(Aim { direction, strength, size })
     for _ in 0..pause { _ = game.tick() }
   }
 
-  game.call_goat()
-  while game.verdict() is none { _ = game.tick() }
-  game
+  after_the_goat(game)
 }
 
 fn expect_four_clear_tags(tab: BrowserTab, game: Game) {
   box = tab.bounding_box(sea)
   (camera, looks) = (Camera(box.width, box.height), game.seabed.cells.map(cell => Look(cell)))
-  trek = game.verdict() else panic("the goat has tried")
+  trek = trek_of(game)
   end = trek.path[trek.steps()]
   tags = lay_out_tags(camera, trek.steep_steps, looks, [stuck_patch(camera, end, looks[end])])
   expect tags.map(tag => tag.place).sorted()
@@ -130,10 +128,10 @@ test "on a phone, the label of the last throw doesn't hide a step that's too ste
   set_time_limit(180s)
   tab = open_game(width: 390, height: 800)
   choose_crossing(tab, "White Cliffs")
-  for column in [7, 11, 14] { lob(tab, column, 8, :large) }
+  for column in [7, 11, 14] { lob_at(tab, place_at(column, 8), :large) }
   tab.click("Send the goat")
   wait(13s)
-  expect_four_clear_tags(tab, failed_at_the_cliffs(pause: 0))
+  expect_four_clear_tags(tab, expected_game(pause: 0))
 }
 
 test "a double click on a crossing opens it, and throws nothing" {
@@ -153,7 +151,7 @@ test "on a phone, the goat that failed can be seen, and every tag can be read" {
     foot = spot(tab, 16, 8, 3)
     around = List.filled_by(144, at => foot + Point { x: F64(at % 12 - 5), y: F64(-at / 12) } * 2.0)
     expect around.count(at => color_at(tab, at) == goat_white) >= 25
-    expect_four_clear_tags(tab, failed_at_the_cliffs())
+    expect_four_clear_tags(tab, expected_game())
 
     // The heading keeps to the sky.
     (box, heading) = (tab.bounding_box(sea), tab.bounding_box(css("header")))
@@ -164,12 +162,12 @@ test "on a phone, the goat that failed can be seen, and every tag can be read" {
 test "the tags can be read through a forecast that lies on them" {
   set_time_limit(180s)
   tab = open_game(width: 375, height: 553)
-  load(tab, built(white_cliffs, [(19, 16, :large), (11, 36, :large), (8, 51, :large)]))
+  load(tab, built(white_cliffs, throws_to_the_cliffs))
   for key in ["g", "s"] { tab.press(key) }
   for (direction, strength) in [(4, 58), (8, 56)] {
     set_aim(tab, direction, strength, :large)
     wait(250ms)
-    expect_four_clear_tags(tab, failed_at_the_cliffs())
+    expect_four_clear_tags(tab, expected_game())
   }
 }
 

@@ -2,6 +2,7 @@
 import json
 import test_tabs { BrowserTab, TestColor, css, open_blank_tab, wait }
 import ./rules/aim { Aim, BlobSize }
+import ./rules/fixtures { throw_at, throws_to_the_cliffs }
 import ./rules/game { Game }
 import ./rules/grid { Place, Point, center, place_at }
 import ./rules/road { Road }
@@ -12,9 +13,6 @@ pub const sea = css("canvas")
 pub const goat_white = TestColor { r: 255, g: 250, b: 240, a: 255 }
 pub const footprint_gold = TestColor { r: 255, g: 215, b: 94, a: 255 }
 pub const gap_ink = TestColor { r: 26, g: 16, b: 51, a: 255 }
-
-// The directions and strengths of three Whoppers, which make a road to the foot of White Cliffs.
-pub const aims_to_the_cliffs = [(19, 16), (11, 36), (8, 51)]
 
 pub fn open_game(width: Int = 1100, height: Int = 700) -> BrowserTab {
   tab = open_blank_tab()
@@ -49,9 +47,9 @@ pub fn click_at(tab: BrowserTab, at: Point) {
 }
 
 // Throws by the sliders, since the rock that's already there may hide the cell from a pointer.
-pub fn lob(tab: BrowserTab, column: Int, row: Int, size: BlobSize) {
-  aim = Aim {}.toward(place_at(column, row))
-  lob_by_aim(tab, aim.direction, aim.strength, size)
+pub fn lob_at(tab: BrowserTab, place: Place, size: BlobSize) {
+  (direction, strength, _) = throw_at(place, size)
+  lob_by_aim(tab, direction, strength, size)
 }
 
 pub fn aim_of(tab: BrowserTab) -> Aim {
@@ -72,18 +70,17 @@ pub fn lob_by_aim(tab: BrowserTab, direction: Int, strength: Int, size: BlobSize
 }
 
 pub fn bridge_the_shallows(tab: BrowserTab) {
-  lob(tab, 13, 7, :large)
-  lob(tab, 6, 8, :small)
+  lob_at(tab, place_at(13, 7), :large)
+  lob_at(tab, place_at(6, 8), :small)
   wait(7s)
-  lob(tab, 9, 8, :large)
-  lob(tab, 17, 7, :large)
+  lob_at(tab, place_at(9, 8), :large)
+  lob_at(tab, place_at(17, 7), :large)
 }
 
-// The goat stops at column 16 of row 8, which is 3 high, below four steps that are too steep.
 pub fn fail_at_the_cliffs(tab: BrowserTab) {
   choose_crossing(tab, "White Cliffs")
-  for (direction, strength) in aims_to_the_cliffs {
-    lob_by_aim(tab, direction, strength, :large)
+  for (direction, strength, size) in throws_to_the_cliffs {
+    lob_by_aim(tab, direction, strength, size)
     wait(9s)
   }
 

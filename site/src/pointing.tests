@@ -5,7 +5,8 @@ import test_tabs { BrowserTab, css, wait }
 import ./playing {
   aim_of, choose_crossing, click_at, load, open_game, point_at, sea, spot, text_of,
 }
-import ./rules/fixtures { built, giants_stair, the_shallows }
+import ./rules/fixtures { after_the_goat, built, giants_stair, the_shallows }
+import ./rules/game { Game }
 import ./rules/gap { revealed }
 import ./rules/grid { Point, center }
 import ./rules/levels { levels }
@@ -35,14 +36,13 @@ test "on every crossing, with the ruler on or off, the middle of each diamond ai
   tab = open_game(width: width, height: height)
   box = tab.bounding_box(sea)
   for level in levels {
-    var road = Road(level)
-    road.finish()
+    game = after_the_goat(Game(level))
     choose_crossing(tab, level.name)
     for key in ["g", "s"] { tab.press(key) }
     for relief in [1.0, 0.15] {
       camera = Camera(box.width, box.height, relief: relief)
-      for place in revealed(road.game) {
-        point_at(tab, camera.project(center(place), F64(road.game.seabed.cells[place].height())))
+      for place in revealed(game) {
+        point_at(tab, camera.project(center(place), F64(game.seabed.cells[place].height())))
         expect aim_of(tab).landing() == place
       }
 

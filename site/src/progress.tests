@@ -1,10 +1,9 @@
 import json
 import random
 import test_tabs { BrowserTab, css, wait }
-import ./playing {
-  aims_to_the_cliffs, bridge_the_shallows, choose_crossing, lob_by_aim, open_game, text_of,
-}
+import ./playing { bridge_the_shallows, choose_crossing, lob_by_aim, open_game, text_of }
 import ./rules/aim { BlobSize }
+import ./rules/fixtures { throws_to_the_cliffs }
 import ./rules/levels { levels }
 import ./rules/road { Road }
 
@@ -14,7 +13,10 @@ test "three Whoppers in White Cliffs are still there after a reload" {
   set_time_limit(120s)
   tab = open_game()
   choose_crossing(tab, "White Cliffs")
-  for (direction, strength) in aims_to_the_cliffs { lob_by_aim(tab, direction, strength, :large) }
+  for (direction, strength, size) in throws_to_the_cliffs {
+    lob_by_aim(tab, direction, strength, size)
+  }
+
   tab.reload()
   expect text_of(tab, "#level, #reserve") == "White Cliffs|90 of 300"
 }
@@ -54,8 +56,8 @@ test "a crossing that isn't open keeps its verdict, and the columns that its tim
   (pause, broad) = each((9s, 12), (0s, 20))
   tab = open_game(width: 400, height: 600)
   choose_crossing(tab, "White Cliffs")
-  for (direction, strength) in aims_to_the_cliffs {
-    lob_by_aim(tab, direction, strength, :large)
+  for (direction, strength, size) in throws_to_the_cliffs {
+    lob_by_aim(tab, direction, strength, size)
     wait(pause)
   }
 

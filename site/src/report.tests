@@ -4,8 +4,8 @@ import ./playing {
 }
 import ./rules/aim { BlobSize }
 import ./rules/fixtures {
-  built, drowned_crater, giants_stair, serpents_back, strait, the_shallows, the_trench,
-  white_cliffs,
+  after_the_goat, built, drowned_crater, giants_stair, serpents_back, strait, the_shallows,
+  the_trench, trek_of, white_cliffs,
 }
 import ./rules/game { Game }
 import ./rules/gap { revealed }
@@ -14,12 +14,6 @@ import ./rules/level { Level, goat_home }
 import ./words
 
 with test_tabs
-
-fn after_the_goat(take game: Game) -> Game {
-  game.call_goat()
-  while game.verdict() is none { _ = game.tick() }
-  game
-}
 
 test "a gap is counted and marked, through a reload too, until the next throw" {
   set_time_limit(240s)
@@ -45,7 +39,7 @@ test "a gap is counted and marked, through a reload too, until the next throw" {
 test "a report gives both the gap and the red steps" {
   set_time_limit(120s)
   road = built(drowned_crater, [(30, 16, :large)])
-  trek = after_the_goat(road.game).verdict() else panic("the goat has tried")
+  trek = trek_of(after_the_goat(road.game))
   expect Set.of(trek.steep_steps.map(step => step.to)).size == 1
   tab = open_game()
   load(tab, road)

@@ -1,10 +1,10 @@
 import random
 import test_tabs { wait }
 import ./playing {
-  bridge_the_shallows, choose_crossing, click_at, color_at, footprint_gold, goat_white, lob,
+  bridge_the_shallows, choose_crossing, click_at, color_at, footprint_gold, goat_white, lob_at,
   open_game, spot, text_of,
 }
-import ./rules/grid { Point }
+import ./rules/grid { Point, place_at }
 
 with test_tabs
 
@@ -36,7 +36,7 @@ test "a goat that's sent too early walks to the shore, and comes home at the nex
   expect text_of(tab, "#report")
     == "The goat ran out of dry road. The gap is 12 cells. Lob more lava to mend the road."
   expect color_at(tab, shore + flank) == goat_white and color_at(tab, home) == footprint_gold
-  lob(tab, 12, 2, :small)
+  lob_at(tab, place_at(12, 2), :small)
   wait(2s)
   expect color_at(tab, home + flank) == goat_white and color_at(tab, shore + flank) != goat_white
 }
@@ -44,7 +44,7 @@ test "a goat that's sent too early walks to the shore, and comes home at the nex
 test "the goat goes by itself when the lava runs out" {
   set_time_limit(120s)
   tab = open_game()
-  for column in [8, 10, 12, 14] { lob(tab, column, 1, :large) }
+  for column in [8, 10, 12, 14] { lob_at(tab, place_at(column, 1), :large) }
   wait(12s)
   expect text_of(tab, "#report, #reserve")
     == "The goat ran out of dry road. The gap is 12 cells. The lava has run out.|0 of 270"
@@ -56,10 +56,10 @@ test "Undo takes back one throw at a time, even in the air, and undoes starting 
   set_time_limit(120s)
   tab = open_game()
   expect tab.is_disabled("Undo") and tab.is_disabled("Start over")
-  lob(tab, 12, 8, :small)
+  lob_at(tab, place_at(12, 8), :small)
   wait(4s)
   expect text_of(tab, "#target") == "Target: 2 high, slender"
-  lob(tab, 12, 8, :large)
+  lob_at(tab, place_at(12, 8), :large)
   tab.click("Undo")
   wait(2s)
   expect text_of(tab, "#target, #reserve") == "Target: 2 high, slender|260 of 270"

@@ -1,7 +1,9 @@
-import ./aim { BlobSize }
 import ./cell { Cell }
-import ./fixtures { built, flat, middle, rough, the_shallows, the_trench, white_cliffs }
-import ./goat { Trek, try_crossing }
+import ./fixtures {
+  Throw, after_the_goat, built, flat, middle, rough, the_shallows, the_trench, throws_to_the_cliffs,
+  trek_of, white_cliffs,
+}
+import ./goat { try_crossing }
 import ./level { Level }
 import ./stars { earned }
 
@@ -35,17 +37,10 @@ test "it goes over a hump if the way round is longer" {
   expect walk(cells, middle + 2) == [middle, middle + 1, middle + 2]
 }
 
-// The goat's try, its climb and the number of stars, once these throws have each cooled.
-fn tried(level: Level, throws: [(Int, Int, BlobSize)]) -> (Trek, Int, Int) {
-  var road = built(level, throws)
-  road.finish()
-  trek = road.game.verdict() else panic("the goat has tried")
-  (trek, climb_along(road.game.seabed, trek.path), earned(road.game).size)
-}
-
-fn steps_climb_and_stars(level: Level, throws: [(Int, Int, BlobSize)]) -> (Int, Int, Int) {
-  (trek, climb, stars) = tried(level, throws)
-  (trek.steps(), climb, stars)
+fn steps_climb_and_stars(level: Level, throws: [Throw]) -> (Int, Int, Int) {
+  game = after_the_goat(built(level, throws).game)
+  trek = trek_of(game)
+  (trek.steps(), climb_along(game.seabed, trek.path), earned(game).size)
 }
 
 test steps_climb_and_stars {
@@ -55,20 +50,21 @@ test steps_climb_and_stars {
 }
 
 test "the goat adds no step to a road where one more would save a climb of 1" {
-  (trek, climb, _) =
-    tried(the_shallows, [(11, 29, :large), (5, 71, :large), (5, 48, :large), (20, 12, :large)])
-  expect trek.steps() == 17 and climb == 4
+  (steps, climb, _) = steps_climb_and_stars(the_shallows, [
+    (11, 29, :large), (5, 71, :large), (5, 48, :large), (20, 12, :large),
+  ])
+  expect steps == 17 and climb == 4
 }
 
 test "the goat adds no step in The Trench, where two more would save a climb of 3" {
-  (trek, climb, _) = tried(the_trench, [
+  (steps, climb, stars) = steps_climb_and_stars(the_trench, [
     (-10, 41, :large), (-11, 13, :large), (0, 65, :large), (-8, 51, :large), (-6, 33, :large),
   ])
-  expect trek.has_crossed and trek.steps() == 21 and climb == 7
+  expect stars > 0 and steps == 21 and climb == 7
 }
 
 test "a goat that fails at the cliffs walks as it did before it minded climbing" {
-  (trek, _, _) = tried(white_cliffs, [(19, 16, :large), (11, 36, :large), (8, 51, :large)])
+  trek = trek_of(after_the_goat(built(white_cliffs, throws_to_the_cliffs).game))
   expect trek.path == [210, 188, 189, 190, 191, 192, 193, 194, 195, 196, 197, 198, 199, 200]
   expect Set.of(trek.steep_steps.map(step => step.to)).size == 4
 }

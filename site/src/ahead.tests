@@ -1,7 +1,7 @@
 import test_tabs { BrowserTab, css, wait }
-import ./playing {
-  choose_crossing, color_at, load, lob_at, lob_by_aim, open_game, point_at, sea, set_aim, spot,
-  text_of,
+import ./canvas_helpers { color_at, point_at, sea, spot }
+import ./page_helpers {
+  choose_crossing, load, lob_at, lob_by_aim, open_game, send_and_skip, set_aim, text_of,
 }
 import ./rules/aim { BlobSize }
 import ./rules/fixtures { built, drowned_crater, the_shallows, throws_to_the_cliffs, white_cliffs }
@@ -21,7 +21,8 @@ test "Skip cools each throw as waiting does, through a reload too, and is no ste
 
   if each(false, true) { tab.reload() }
   expect text_of(tab, ".goals li + li") == "3 throws, par 5|12/12 broad columns"
-  for key in ["g", "s", "s"] { tab.press(key) }
+  send_and_skip(tab)
+  tab.press("s")
   expect text_of(tab, "#report")
     == "The goat found no way on. The red steps are too steep, as its limit is 2. "
       + "Lob more lava to mend the road."
@@ -95,7 +96,7 @@ test "a goat that failed at the cliffs is foretold to cross, once there's a stai
   set_time_limit(120s)
   tab = open_game(width: 400, height: 600)
   load(tab, built(white_cliffs, throws_to_the_cliffs))
-  for key in ["g", "s"] { tab.press(key) }
+  send_and_skip(tab)
   expect line_for(tab, 4, 58, :large)
     == "The goat would cross in 16 steps for 3 stars, with 12/12 broad columns."
   expect line_for(tab, 8, 56, :large)

@@ -1,10 +1,8 @@
 import test_tabs { BrowserTab, TestColor, css, wait }
-import ./playing {
-  click_at, color_at, fail_at_the_cliffs, lob_at, open_game, point_at, sea, spot, text_of,
-}
+import ./canvas_helpers { camera_of, click_at, color_at, point_at, sea, spot }
+import ./page_helpers { fail_at_the_cliffs, lob_at, open_game, text_of }
 import ./rules/aim { BlobSize }
 import ./rules/grid { Point, center, place_at }
-import ./scene/camera { Camera }
 
 with test_tabs
 
@@ -152,8 +150,7 @@ test "a beach on either side of the goat has its height written on it only when 
 
 // A line of pixels through each of three heights, which are two rows in front of the aim (8, 51).
 fn heights_by_the_cliffs(tab: BrowserTab) -> List<TestColor> {
-  box = tab.bounding_box(sea)
-  camera = Camera(box.width, box.height, relief: 0.15)
+  camera = camera_of(tab, has_ruler: true)
   List.filled_by(27, at => {
     label = camera.project(center(place_at(13 + at / 9, 10)), 2.0)
     color_at(tab, label + Point { x: F64(at % 9 - 4), y: -4.0 })
@@ -182,8 +179,7 @@ test "with the ruler on, the aim's label is written past the last row of heights
   // A forecast marks the last row, and the label has to clear those marks too.
   (has_forecast, past_front) = each((false, 21.0), (true, 28.0))
   if not has_forecast { tab.press("f") }
-  box = tab.bounding_box(sea)
-  camera = Camera(box.width, box.height, relief: 0.15)
+  camera = camera_of(tab, has_ruler: true)
   for (row, last_row, past) in [(2, 0, -22.0), (12, 14, past_front)] {
     point_at(tab, camera.project(center(place_at(10, row)), -6.0))
     wait(1s)
@@ -249,8 +245,7 @@ test "wherever the volcano's cone is painted, a click throws nothing" {
   (width, height) = each((800, 600), (390, 800))
   tab = open_game(width: width, height: height)
   foot = spot(tab, 2, 6, 2)
-  box = tab.bounding_box(sea)
-  spacing = Camera(box.width, box.height).scale / 3.0
+  spacing = camera_of(tab).scale / 3.0
   var cone = List<Point>()
   for across in -4..=4 {
     for down in -7..=1 {

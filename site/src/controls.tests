@@ -1,5 +1,6 @@
 import test_tabs { BrowserTab, css, wait }
-import ./playing { open_game, spot, text_of }
+import ./canvas_helpers { spot }
+import ./page_helpers { open_game, text_of }
 
 with test_tabs
 

@@ -1,13 +1,13 @@
 import test_tabs { BrowserTab, becomes_true, css, wait }
-import ./playing {
-  bridge_the_shallows, choose_crossing, color_at, fail_at_the_cliffs, goat_white, load, lob_at,
-  lob_by_aim, open_game, sea, set_aim, spot, text_of,
+import ./canvas_helpers { camera_of, coat_above, color_at, spot }
+import ./page_helpers {
+  bridge_the_shallows, choose_crossing, fail_at_the_cliffs, load, lob_at, lob_by_aim, open_game,
+  send_and_skip, set_aim, text_of,
 }
 import ./rules/aim { Aim }
 import ./rules/fixtures { after_the_goat, built, throws_to_the_cliffs, trek_of, white_cliffs }
 import ./rules/game { Game }
 import ./rules/grid { Point, center, place_at }
-import ./scene/camera { Camera }
 import ./scene/goat { stuck_patch }
 import ./scene/looks { Look }
 import ./scene/trail { lay_out_tags }
@@ -106,8 +106,7 @@ fn expected_game(pause: Int = 72) -> Game {
 }
 
 fn expect_four_clear_tags(tab: BrowserTab, game: Game) {
-  box = tab.bounding_box(sea)
-  (camera, looks) = (Camera(box.width, box.height), game.seabed.cells.map(cell => Look(cell)))
+  (camera, looks) = (camera_of(tab), game.seabed.cells.map(cell => Look(cell)))
   trek = trek_of(game)
   end = trek.path[trek.steps()]
   tags = lay_out_tags(camera, trek.steep_steps, looks, [stuck_patch(camera, end, looks[end])])
@@ -148,14 +147,11 @@ test "on a phone, the goat that failed can be seen, and every tag can be read" {
   for (width, height) in [(390, 800), (375, 553), (640, 360)] {
     tab.resize(width, height)
     wait(500ms)
-    foot = spot(tab, 16, 8, 3)
-    around = List.filled_by(144, at => foot + Point { x: F64(at % 12 - 5), y: F64(-at / 12) } * 2.0)
-    expect around.count(at => color_at(tab, at) == goat_white) >= 25
+    expect coat_above(tab, spot(tab, 16, 8, 3)).size >= 25
     expect_four_clear_tags(tab, expected_game())
 
     // The heading keeps to the sky.
-    (box, heading) = (tab.bounding_box(sea), tab.bounding_box(css("header")))
-    expect heading.height <= Camera(box.width, box.height).horizon()
+    expect tab.bounding_box(css("header")).height <= camera_of(tab).horizon()
   }
 }
 
@@ -163,7 +159,7 @@ test "the tags can be read through a forecast that lies on them" {
   set_time_limit(180s)
   tab = open_game(width: 375, height: 553)
   load(tab, built(white_cliffs, throws_to_the_cliffs))
-  for key in ["g", "s"] { tab.press(key) }
+  send_and_skip(tab)
   for (direction, strength) in [(4, 58), (8, 56)] {
     set_aim(tab, direction, strength, :large)
     wait(250ms)

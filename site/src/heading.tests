@@ -1,6 +1,6 @@
 import random
 import test_tabs { BrowserTab, css, wait }
-import ./playing { choose_crossing, lob_by_aim, open_game }
+import ./page_helpers { choose_crossing, lob_by_aim, open_game }
 
 with test_tabs
 

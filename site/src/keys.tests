@@ -1,5 +1,6 @@
 import test_tabs { BrowserTab, css, wait }
-import ./playing { aim_of, open_game, set_aim, spot, text_of }
+import ./canvas_helpers { spot }
+import ./page_helpers { aim_of, open_game, set_aim, text_of }
 import ./rules/aim { Aim }
 import ./rules/grid { Point, columns }
 

@@ -2,16 +2,14 @@
 import json
 import random
 import test_tabs { BrowserTab, css, wait }
-import ./playing {
-  aim_of, choose_crossing, click_at, load, open_game, point_at, sea, spot, text_of,
-}
+import ./canvas_helpers { camera_of, click_at, click_in_place, point_at, sea, spot }
+import ./page_helpers { aim_of, choose_crossing, load, open_game, send_and_skip, text_of }
 import ./rules/fixtures { after_the_goat, built, giants_stair, the_shallows }
 import ./rules/game { Game }
 import ./rules/gap { revealed }
 import ./rules/grid { Point, center }
 import ./rules/levels { levels }
 import ./rules/road { Move, Road, TimedMove }
-import ./scene/camera { Camera }
 
 with test_tabs
 
@@ -19,13 +17,14 @@ test "a tap on a diamond in front of a cliff fills that diamond's cell" {
   set_time_limit(120s)
   tab = open_game(width: 390, height: 800)
   choose_crossing(tab, "Giant's Stair")
-  for key in ["g", "s"] { tab.press(key) }
+  send_and_skip(tab)
   wait(1s)
   tab.finger_down(sea, 195.0, 458.0)
   expect text_of(tab, "#target, #forecast, #direction, #strength")
     == "Target: 2 deep|The gap would be 9 cells, with 1/10 broad columns.|3° right|73%"
   tab.finger_up()
-  for key in ["s", "g", "s"] { tab.press(key) }
+  tab.press("s")
+  send_and_skip(tab)
   expect text_of(tab, "#target") == "Target: 2 high, broad"
   expect text_of(tab, "#report").contains("The gap is 9 cells.")
 }
@@ -34,13 +33,12 @@ test "on every crossing, with the ruler on or off, the middle of each diamond ai
   set_time_limit(240s)
   (width, height) = each((390, 800), (1280, 800))
   tab = open_game(width: width, height: height)
-  box = tab.bounding_box(sea)
   for level in levels {
     game = after_the_goat(Game(level))
     choose_crossing(tab, level.name)
-    for key in ["g", "s"] { tab.press(key) }
-    for relief in [1.0, 0.15] {
-      camera = Camera(box.width, box.height, relief: relief)
+    send_and_skip(tab)
+    for has_ruler in [false, true] {
+      camera = camera_of(tab, has_ruler: has_ruler)
       for place in revealed(game) {
         point_at(tab, camera.project(center(place), F64(game.seabed.cells[place].height())))
         expect aim_of(tab).landing() == place
@@ -62,18 +60,13 @@ test "a cliff gives way to a diamond only where and while that's shown" {
   tab = open_game(width: 390, height: 800)
   choose_crossing(tab, "Giant's Stair")
   expect aim_from(tab, 195.0, 458.0) == (3, 83)
-  for key in ["g", "s"] { tab.press(key) }
+  send_and_skip(tab)
   expect aim_from(tab, 195.0, 442.0) == (3, 68)
   expect aim_from(tab, 195.0, 407.0) == (4, 58)
   expect aim_from(tab, 148.0, 313.0) == (19, 30)
   expect aim_from(tab, 219.0, 470.0) == (0, 90)
   tab.press("z")
   expect aim_from(tab, 195.0, 458.0) == (3, 83)
-}
-
-fn click_in_place(tab: BrowserTab) {
-  tab.pointer_down()
-  tab.pointer_up()
 }
 
 test "a diamond that appears under a mouse or a finger gets its throw, as the forecast says" {
@@ -84,7 +77,7 @@ test "a diamond that appears under a mouse or a finger gets its throw, as the fo
   choose_crossing(tab, "Giant's Stair")
   wait(1s)
   if is_finger { tab.finger_down(sea, 195.0, 458.0) } else { tab.point_at(sea, 195.0, 458.0) }
-  for key in ["g", "s"] { tab.press(key) }
+  send_and_skip(tab)
   wait(250ms)
   expect text_of(tab, "#target, #strength") == "Target: 2 deep|73%"
   if is_finger { tab.finger_up() } else { click_in_place(tab) }
@@ -148,7 +141,7 @@ test "whatever is done while the mouse rests, its click throws the aim that's sh
       match rng.below(5) {
         0 => tab.press_in("Lob", ["up", "down", "left", "right"][rng.below(4)])
         1 => tab.press_in(["Direction", "Strength"][rng.below(2)], "pageup")
-        2 => for key in ["g", "s"] { tab.press(key) }
+        2 => send_and_skip(tab)
         3 => tab.press(["h", "z", "s"][rng.below(3)])
         else => {
           touched = spot(tab, 8 + rng.below(12), 11, 0)
@@ -197,7 +190,7 @@ test "the keys can nudge the aim off a diamond that the mouse rests on" {
   set_time_limit(120s)
   tab = open_game(width: 390, height: 800)
   choose_crossing(tab, "Giant's Stair")
-  for key in ["g", "s"] { tab.press(key) }
+  send_and_skip(tab)
   expect aim_from(tab, 195.0, 458.0) == (3, 73)
   for _ in 0..3 { tab.press("up") }
   wait(1s)

@@ -1,7 +1,7 @@
 import json
 import random
 import test_tabs { BrowserTab, css, wait }
-import ./playing { bridge_the_shallows, choose_crossing, lob_by_aim, open_game, text_of }
+import ./page_helpers { bridge_the_shallows, choose_crossing, lob_by_aim, open_game, text_of }
 import ./rules/aim { BlobSize }
 import ./rules/fixtures { throws_to_the_cliffs }
 import ./rules/levels { levels }

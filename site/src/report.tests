@@ -1,7 +1,6 @@
 import test_tabs { BrowserTab, css, wait }
-import ./playing {
-  cells_with, footprint_gold, gap_ink, load, lob_by_aim, open_game, sea, set_aim, text_of,
-}
+import ./canvas_helpers { cells_with, footprint_gold, gap_ink, sea }
+import ./page_helpers { load, lob_by_aim, open_game, send_and_skip, set_aim, text_of }
 import ./rules/aim { BlobSize }
 import ./rules/fixtures {
   after_the_goat, built, drowned_crater, giants_stair, serpents_back, strait, the_shallows,
@@ -48,10 +47,6 @@ test "a report gives both the gap and the red steps" {
   expect text_of(tab, "#report")
     == "The goat found no way on. The red steps are too steep, as its limit is 2. "
       + "The gap is 6 cells. Lob more lava to mend the road."
-}
-
-fn send_and_skip(tab: BrowserTab) {
-  for key in ["g", "s"] { tab.press(key) }
 }
 
 test "the report gives the climb, which the forecast doesn't mention" {

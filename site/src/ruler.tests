@@ -1,9 +1,9 @@
 // Tests that the ruler's heights can be read.
 import test_tabs { BrowserTab, TestColor, wait }
-import ./playing { choose_crossing, color_at, open_game, sea }
+import ./canvas_helpers { camera_of, color_at }
+import ./page_helpers { choose_crossing, open_game, send_and_skip }
 import ./rules/fixtures { giants_stair, the_shallows }
 import ./rules/grid { Point, center, place_at }
-import ./scene/camera { Camera }
 
 with test_tabs
 
@@ -25,15 +25,12 @@ test "a depth behind the goat's head or the flag keeps its sign" {
   tab = open_game(width: 1280, height: 800)
   tab.set_reduced_motion(true)
   choose_crossing(tab, level.name)
-  for key in ["g", "s", "h", "f"] { tab.press(key) }
+  send_and_skip(tab)
+  for key in ["h", "f"] { tab.press(key) }
   wait(1s)
-  box = tab.bounding_box(sea)
   place = place_at(column, row)
   expect level.cells()[place].height() == -2
-  expect has_clear_sign(
-    tab,
-    Camera(box.width, box.height, relief: 0.15).project(center(place), -2.0),
-  )
+  expect has_clear_sign(tab, camera_of(tab, has_ruler: true).project(center(place), -2.0))
 }
 
 test "every depth keeps its sign, over the goat, flag, volcano, sunlight, aim and marks" {
@@ -41,10 +38,10 @@ test "every depth keeps its sign, over the goat, flag, volcano, sunlight, aim an
   level = giants_stair
   tab = open_game(width: 1280, height: 800)
   choose_crossing(tab, level.name)
-  for key in ["g", "s", "h"] { tab.press(key) }
+  send_and_skip(tab)
+  tab.press("h")
   wait(1s)
-  box = tab.bounding_box(sea)
-  (camera, cells) = (Camera(box.width, box.height, relief: 0.15), level.cells())
+  (camera, cells) = (camera_of(tab, has_ruler: true), level.cells())
   unclear = camera.back_to_front().filter(place => {
     height = cells[place].height()
     height < 0 and not has_clear_sign(tab, camera.project(center(place), F64(height)))

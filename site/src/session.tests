@@ -1,9 +1,7 @@
 import random
 import test_tabs { wait }
-import ./playing {
-  bridge_the_shallows, choose_crossing, click_at, color_at, footprint_gold, goat_white, lob_at,
-  open_game, spot, text_of,
-}
+import ./canvas_helpers { click_at, color_at, footprint_gold, goat_white, spot }
+import ./page_helpers { bridge_the_shallows, choose_crossing, lob_at, open_game, text_of }
 import ./rules/grid { Point, place_at }
 
 with test_tabs

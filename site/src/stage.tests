@@ -1,8 +1,8 @@
 import test_tabs { TestColor, wait }
-import ./playing {
-  cells_with, choose_crossing, color_at, gap_ink, goat_white, open_game, point_at, sea, set_aim,
-  spot, text_of,
+import ./canvas_helpers {
+  camera_of, cells_with, click_in_place, coat_above, color_at, gap_ink, goat_white, point_at, spot,
 }
+import ./page_helpers { choose_crossing, open_game, send_and_skip, set_aim, text_of }
 import ./rules/aim { Aim }
 import ./rules/fixtures { serpents_back, the_shallows }
 import ./rules/forecast { Fate, foresee }
@@ -27,8 +27,8 @@ test "there's something other than open sea past the east edge of the map" {
 
 test "in any window, each side of the map has a reef on the canvas, and its cells show in full" {
   set_time_limit(240s)
-  (width, height, shown_relief) =
-    each((1280, 800, 1.0), (390, 800, 1.0), (640, 360, 1.0), (900, 700, 0.15))
+  (width, height, has_ruler) =
+    each((1280, 800, false), (390, 800, false), (640, 360, false), (900, 700, true))
   tab = open_game(width: width, height: height)
 
   // This crossing is deep all round, so its cells are drawn the farthest toward the front.
@@ -36,13 +36,12 @@ test "in any window, each side of the map has a reef on the canvas, and its cell
   choose_crossing(tab, level.name)
 
   // With the ruler on, a forecast's long label would lie on the reef where it's sampled.
-  if shown_relief < 1.0 {
+  if has_ruler {
     for key in ["h", "f"] { tab.press(key) }
   }
 
   wait(1s)
-  box = tab.bounding_box(sea)
-  (camera, cells) = (Camera(box.width, box.height, relief: shown_relief), level.cells())
+  (camera, cells) = (camera_of(tab, has_ruler: has_ruler), level.cells())
   north_and_south = [0, 6, 11, 16, columns - 1].flat_map(column => [
     (place_at(column, 0), xy(0.0, -1.0)),
     (place_at(column, rows - 1), xy(0.0, 1.0)),
@@ -56,7 +55,7 @@ test "in any window, each side of the map has a reef on the canvas, and its cell
     for share in [0.0, 0.35] { expect not is_coral(color_at(tab, bed + step * share)) }
     expect List
       .filled_by(24, at => bed + step * (0.5 + F64(at) * 0.07))
-      .filter(at => 0.0 <= at.x < box.width and camera.horizon() < at.y < box.height - 1.0)
+      .filter(at => 0.0 <= at.x < camera.size.x and camera.horizon() < at.y < camera.size.y - 1.0)
       .any(at => is_coral(color_at(tab, at)))
   }
 }
@@ -91,7 +90,7 @@ test "in the smallest windows, a forecast that lies on the gap hides none of its
   set_time_limit(240s)
   tab = open_game()
   set_aim(tab, 4, 48, :large)
-  for key in ["g", "s"] { tab.press(key) }
+  send_and_skip(tab)
   for (width, height) in [(390, 800), (375, 553), (640, 360)] {
     tab.resize(width, height, pixel_ratio: 2.0)
     wait(250ms)
@@ -105,10 +104,7 @@ test "neither the marks nor the label hide the goat at home" {
   tab.set_reduced_motion(true)
   set_aim(tab, -40, 60, :large)
   wait(250ms)
-  foot = spot(tab, 3, 9, 2)
-  coat = List
-    .filled_by(144, at => foot + Point { x: F64(at % 12 - 5), y: F64(-at / 12) } * 2.0)
-    .filter(at => color_at(tab, at) == goat_white)
+  coat = coat_above(tab, spot(tab, 3, 9, 2))
   expect coat.size >= 25
   for (direction, strength) in [(70, 0), (70, 5), (45, 12), (30, 18)] {
     set_aim(tab, direction, strength, :large)
@@ -126,8 +122,7 @@ test "a pointer that hasn't moved throws what was foreseen, though rock has rise
   point_at(tab, spot(tab, 12, 8, -2))
   aim = text_of(tab, "#direction, #strength")
   for _ in 0..2 {
-    tab.pointer_down()
-    tab.pointer_up()
+    click_in_place(tab)
     tab.press("s")
     wait(1s)
   }

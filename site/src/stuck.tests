@@ -1,24 +1,19 @@
 // Tests that a goat that failed can be seen.
 import test_tabs { BoundingBox, BrowserTab, css, wait }
-import ./playing { color_at, goat_white, load, open_game, sea, text_of }
+import ./canvas_helpers { camera_of, coat_in }
+import ./page_helpers { load, open_game, text_of }
 import ./rules/fixtures { built, giants_stair, the_trench }
 import ./rules/game { Game }
 import ./rules/grid { Point, center }
-import ./scene/camera { Camera }
 import ./scene/goat { stuck_at }
 
 with test_tabs
 
-// It's looked for at every other pixel, from just above its cell to well below.
+// It's looked for from just above its cell to well below.
 fn expect_goat_in_view(tab: BrowserTab, game: Game) {
   place = stuck_at(game) else panic("the goat has failed")
-  box = tab.bounding_box(sea)
-  foot =
-    Camera(box.width, box.height).project(center(place), F64(game.seabed.cells[place].height()))
-  corner = Point { x: foot.x - 12.0, y: max(0.0, foot.y - 30.0) }
-  coat = List
-    .filled_by(14 * 44, at => corner + Point { x: F64(at % 14), y: F64(at / 14) } * 2.0)
-    .filter(at => color_at(tab, at) == goat_white)
+  foot = camera_of(tab).project(center(place), F64(game.seabed.cells[place].height()))
+  coat = coat_in(tab, Point { x: foot.x - 12.0, y: max(0.0, foot.y - 30.0) }, 28, 88)
   expect coat.size >= 25
   heading = tab.bounding_boxes(css("hgroup, .goals li, .tools button"))
   for at in coat {

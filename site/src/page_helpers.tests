@@ -1,18 +1,10 @@
-// Helpers for the tests that play the game in a browser.
+// Helpers that play the game in a browser, by its controls and keys. There are no tests here.
 import json
-import test_tabs { BrowserTab, TestColor, css, open_blank_tab, wait }
+import test_tabs { BrowserTab, css, open_blank_tab, wait }
 import ./rules/aim { Aim, BlobSize }
 import ./rules/fixtures { throw_at, throws_to_the_cliffs }
-import ./rules/game { Game }
-import ./rules/grid { Place, Point, center, place_at }
+import ./rules/grid { Place, place_at }
 import ./rules/road { Road }
-import ./scene/camera { Camera }
-import ./scene/looks { Look }
-
-pub const sea = css("canvas")
-pub const goat_white = TestColor { r: 255, g: 250, b: 240, a: 255 }
-pub const footprint_gold = TestColor { r: 255, g: 215, b: 94, a: 255 }
-pub const gap_ink = TestColor { r: 26, g: 16, b: 51, a: 255 }
 
 pub fn open_game(width: Int = 1100, height: Int = 700) -> BrowserTab {
   tab = open_blank_tab()
@@ -28,22 +20,6 @@ pub fn text_of(tab: BrowserTab, selector: Str) -> Text { tab.texts(css(selector)
 pub fn choose_crossing(tab: BrowserTab, name: Str) {
   tab.click("Crossings")
   tab.click("{name}, 0 stars")
-}
-
-// Where the top of a cell is on the canvas, if it has the given height.
-pub fn spot(tab: BrowserTab, column: Int, row: Int, height: Int) -> Point {
-  box = tab.bounding_box(sea)
-  Camera(box.width, box.height).project(center(place_at(column, row)), F64(height))
-}
-
-pub fn color_at(tab: BrowserTab, at: Point) -> TestColor { tab.color_at(sea, at.x, at.y) }
-
-pub fn point_at(tab: BrowserTab, at: Point) { tab.point_at(sea, at.x, at.y) }
-
-pub fn click_at(tab: BrowserTab, at: Point) {
-  point_at(tab, at)
-  tab.pointer_down()
-  tab.pointer_up()
 }
 
 // Throws by the sliders, since the rock that's already there may hide the cell from a pointer.
@@ -67,6 +43,10 @@ pub fn set_aim(tab: BrowserTab, direction: Int, strength: Int, size: BlobSize) {
 pub fn lob_by_aim(tab: BrowserTab, direction: Int, strength: Int, size: BlobSize) {
   set_aim(tab, direction, strength, size)
   tab.click("Lob")
+}
+
+pub fn send_and_skip(tab: BrowserTab) {
+  for key in ["g", "s"] { tab.press(key) }
 }
 
 pub fn bridge_the_shallows(tab: BrowserTab) {
@@ -95,14 +75,4 @@ pub fn load(tab: BrowserTab, road: Road) {
   tab.store(:local, "causeway-road/{name}", json.encode(road.moves))
   tab.reload()
   wait(500ms)
-}
-
-// The cells that are painted in a color, at some way from the middle of their tops.
-pub fn cells_with(tab: BrowserTab, game: Game, color: TestColor, offset: Point) -> List<Place> {
-  box = tab.bounding_box(sea)
-  camera = Camera(box.width, box.height)
-  camera.back_to_front().filter(place => {
-    height = Look(game.seabed.cells[place]).height
-    color_at(tab, camera.project(center(place) + offset, height)) == color
-  })
 }

@@ -1,8 +1,6 @@
 import test_tabs { BrowserTab, css, wait }
 import ./canvas_helpers { color_at, point_at, sea, spot }
-import ./page_helpers {
-  choose_crossing, load, lob_at, lob_by_aim, open_game, send_and_skip, set_aim, text_of,
-}
+import ./page_helpers { choose_crossing, load, lob_at, lob_by_aim, open_game, send_and_skip, set_aim, text_of }
 import ./rules/aim { BlobSize }
 import ./rules/fixtures { built, drowned_crater, the_shallows, throws_to_the_cliffs, white_cliffs }
 import ./rules/grid { place_at }

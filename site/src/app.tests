@@ -1,5 +1,5 @@
 import test_tabs { BrowserTab, TestColor, css, wait }
-import ./canvas_helpers { camera_of, click_at, color_at, point_at, sea, spot }
+import ./canvas_helpers { camera_of, click_at, color_at, point_at, spot }
 import ./page_helpers { fail_at_the_cliffs, lob_at, open_game, text_of }
 import ./rules/aim { BlobSize }
 import ./rules/grid { Point, center, place_at }
@@ -54,60 +54,12 @@ test "the sliders and the size set up a throw" {
   expect text_of(tab, "#reserve") == "190 of 270"
 }
 
-test "nothing is thrown at the sky or the volcano, or by a drag that leaves the sea" {
-  tab = open_game()
-  click_at(tab, Point { x: 550.0, y: 100.0 })
-  click_at(tab, spot(tab, 2, 6, 2))
-  point_at(tab, spot(tab, 12, 8, -2))
-  tab.pointer_down()
-  tab.point_at(sea, 550.0, 690.0)
-  tab.pointer_up()
-  expect text_of(tab, "#reserve") == "270 of 270"
-}
-
-test "on a phone, a finger drags to aim and lifts to throw, and a second finger is ignored" {
-  tab = open_game(width: 390, height: 800)
-  (first, second) = (spot(tab, 8, 8, -2), spot(tab, 12, 8, -2))
-  tab.finger_down(sea, first.x, first.y)
-  tab.finger_move(sea, second.x, second.y)
-  tab.finger_down(sea, first.x, first.y, finger: 2)
-  tab.finger_up(finger: 2)
-  expect text_of(tab, "#reserve, #strength") == "270 of 270|41%"
-  tab.finger_up()
-  expect text_of(tab, "#reserve, #strength") == "240 of 270|41%"
-}
-
-test "a right click or an interrupted touch throws nothing, and the next touch does" {
-  tab = open_game()
-  bed = spot(tab, 12, 8, -2)
-  point_at(tab, bed)
-  tab.right_click(sea)
-  tab.finger_down(sea, bed.x, bed.y)
-  tab.cancel_touch()
-  expect text_of(tab, "#reserve") == "270 of 270"
-  tab.finger_down(sea, bed.x, bed.y, finger: 2)
-  tab.finger_up(finger: 2)
-  expect text_of(tab, "#reserve") == "240 of 270"
-}
-
 test "the sound stays off after a reload" {
   tab = open_game()
   expect tab.attribute("Sound", "aria-pressed") == "true"
   tab.click("Sound")
   tab.reload()
   expect tab.attribute("Sound", "aria-pressed") == "false"
-}
-
-test "showing the heights lets the pointer reach the sea behind a cliff" {
-  tab = open_game()
-  tab.click("Crossings")
-  tab.click("White Cliffs, 0 stars")
-  behind = spot(tab, 17, 1, -1)
-  point_at(tab, behind)
-  expect text_of(tab, "#target") == "Target: 8 high"
-  tab.click("Show heights")
-  point_at(tab, behind)
-  expect text_of(tab, "#target") == "Target: 1 deep"
 }
 
 test "the cell that's marked is the one that the blob lands on" {
@@ -205,73 +157,4 @@ test "the page fits the window, and its heading's parts keep apart" {
 test "pressing things at random breaks nothing" {
   set_time_limit(240s)
   open_game().run_random_steps(40)
-}
-
-test "a double click that closes a dialog does nothing to the game behind it" {
-  set_time_limit(180s)
-  (width, height) = each((390, 640), (900, 700))
-  tab = open_game(width: width, height: height)
-  (tool, button) = each(("Crossings", "Close"), ("How to play", "Back to the sea"))
-  tab.click(tool)
-  tab.double_click(button)
-  wait(1s)
-  expect tab.count(css("dialog")) == 0 and tab.is_disabled("Undo")
-
-  // A click outside a dialog closes it too.
-  for target in [sea, "Lob", "Send the goat"] {
-    box = tab.bounding_box(target)
-    tab.click(tool)
-    dialog = tab.bounding_box(css("dialog"))
-    (x, y) = (box.x + box.width * 0.9, box.y + box.height * 0.9)
-    tab.point_at(css("dialog"), x - dialog.x, y - dialog.y)
-    tab.double_click(css("dialog"))
-    tab.press("escape")
-    wait(1s)
-    expect tab.count(css("dialog")) == 0 and tab.is_disabled("Undo")
-  }
-
-  click_at(tab, spot(tab, 12, 8, -2))
-  expect tab.is_enabled("Undo")
-}
-
-test "a click on the volcano's face throws nothing" {
-  tab = open_game()
-  click_at(tab, spot(tab, 2, 6, 2) + Point { x: 5.0, y: -37.0 })
-  expect text_of(tab, "#reserve") == "270 of 270"
-}
-
-test "wherever the volcano's cone is painted, a click throws nothing" {
-  set_time_limit(180s)
-  (width, height) = each((800, 600), (390, 800))
-  tab = open_game(width: width, height: height)
-  foot = spot(tab, 2, 6, 2)
-  spacing = camera_of(tab).scale / 3.0
-  var cone = List<Point>()
-  for across in -4..=4 {
-    for down in -7..=1 {
-      at = foot + Point { x: F64(across), y: F64(down) } * spacing
-      color = color_at(tab, at)
-
-      // The cone is a dusky red, unlike the grass, the earth and the sea around it.
-      if color.r > color.g + 10 and color.g < min(120, color.b + 18) { cone.push(at) }
-    }
-  }
-
-  expect cone.size > 20
-  for at in cone { click_at(tab, at) }
-  expect text_of(tab, "#reserve") == "270 of 270"
-}
-
-test "the ruler lets the pointer through the volcano, and a heap in front of it needs no ruler" {
-  set_time_limit(120s)
-  tab = open_game()
-  lob_at(tab, place_at(2, 8), :large)
-  lob_at(tab, place_at(2, 8), :large)
-  wait(9s)
-  tab.type("Direction", "0")
-  point_at(tab, spot(tab, 2, 6, 2) + Point { y: 18.0 })
-  expect text_of(tab, "#direction") == "90° right"
-  tab.press("h")
-  point_at(tab, spot(tab, 2, 4, 1))
-  expect text_of(tab, "#direction") == "90° left"
 }

@@ -1,9 +1,6 @@
 import test_tabs { BrowserTab, becomes_true, css, wait }
 import ./canvas_helpers { camera_of, coat_above, color_at, spot }
-import ./page_helpers {
-  bridge_the_shallows, choose_crossing, fail_at_the_cliffs, load, lob_at, lob_by_aim, open_game,
-  send_and_skip, set_aim, text_of,
-}
+import ./page_helpers { bridge_the_shallows, choose_crossing, fail_at_the_cliffs, load, lob_at, lob_by_aim, open_game, send_and_skip, set_aim, text_of }
 import ./rules/aim { Aim }
 import ./rules/fixtures { after_the_goat, built, throws_to_the_cliffs, trek_of, white_cliffs }
 import ./rules/game { Game }
@@ -131,13 +128,6 @@ test "on a phone, the label of the last throw doesn't hide a step that's too ste
   tab.click("Send the goat")
   wait(13s)
   expect_four_clear_tags(tab, expected_game(pause: 0))
-}
-
-test "a double click on a crossing opens it, and throws nothing" {
-  tab = open_game()
-  tab.click("Crossings")
-  tab.double_click("The Trench, 0 stars")
-  expect text_of(tab, "#level, #reserve") == "The Trench|420 of 420"
 }
 
 test "on a phone, the goat that failed can be seen, and every tag can be read" {

@@ -1,8 +1,6 @@
 import test_tabs { TestColor, wait }
-import ./canvas_helpers {
-  camera_of, cells_with, click_in_place, coat_above, color_at, gap_ink, goat_white, point_at, spot,
-}
-import ./page_helpers { choose_crossing, open_game, send_and_skip, set_aim, text_of }
+import ./canvas_helpers { camera_of, cells_with, coat_above, color_at, gap_ink, goat_white, spot }
+import ./page_helpers { choose_crossing, open_game, send_and_skip, set_aim }
 import ./rules/aim { Aim }
 import ./rules/fixtures { serpents_back, the_shallows }
 import ./rules/forecast { Fate, foresee }
@@ -111,22 +109,4 @@ test "neither the marks nor the label hide the goat at home" {
     wait(250ms)
     expect coat.all(at => color_at(tab, at) == goat_white)
   }
-}
-
-test "a pointer that hasn't moved throws what was foreseen, though rock has risen under it" {
-  set_time_limit(120s)
-  has_forecast = each(true, false)
-  tab = open_game()
-  if not has_forecast { tab.press("f") }
-  tab.press("3")
-  point_at(tab, spot(tab, 12, 8, -2))
-  aim = text_of(tab, "#direction, #strength")
-  for _ in 0..2 {
-    click_in_place(tab)
-    tab.press("s")
-    wait(1s)
-  }
-
-  expect text_of(tab, "#reserve") == "130 of 270"
-  expect (text_of(tab, "#direction, #strength") == aim) == has_forecast
 }

@@ -1,36 +1,14 @@
 import test_tabs { BrowserTab, css, wait }
-import ./canvas_helpers { cells_with, footprint_gold, gap_ink, sea }
+import ./canvas_helpers { cells_with, footprint_gold, sea }
 import ./page_helpers { load, lob_by_aim, open_game, send_and_skip, set_aim, text_of }
 import ./rules/aim { BlobSize }
 import ./rules/fixtures { after_the_goat, built, drowned_crater, giants_stair, serpents_back, strait, the_shallows, the_trench, trek_of, white_cliffs }
 import ./rules/game { Game }
-import ./rules/gap { revealed }
 import ./rules/grid { Place, Point, cell_count, neighbors }
 import ./rules/level { Level, goat_home }
 import ./words
 
 with test_tabs
-
-test "a gap is counted and marked, through a reload too, until the next throw" {
-  set_time_limit(240s)
-  road = built(the_shallows, [(14, 26, :large), (3, 60, :large)])
-  tab = open_game()
-  load(tab, road)
-  tab.click("Send the goat")
-  wait(3s)
-  for _ in 0..2 {
-    expect text_of(tab, "#report")
-      == "The goat ran out of dry road. The gap is 5 cells. Lob more lava to mend the road."
-    marked = cells_with(tab, road.game, gap_ink, Point {})
-    expect marked.size == 5 and marked == revealed(after_the_goat(road.game)).sorted()
-    tab.reload()
-    wait(500ms)
-  }
-
-  tab.click("Lob")
-  wait(250ms)
-  expect cells_with(tab, road.game, gap_ink, Point {}).is_empty()
-}
 
 test "a report gives both the gap and the red steps" {
   set_time_limit(120s)

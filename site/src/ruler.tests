@@ -1,7 +1,7 @@
-// Tests that the ruler's heights can be read.
+// Tests of the ruler's heights. What it does to a pointer is in aiming.tests.
 import test_tabs { BrowserTab, TestColor, wait }
-import ./canvas_helpers { camera_of, color_at }
-import ./page_helpers { choose_crossing, open_game, send_and_skip }
+import ./canvas_helpers { camera_of, color_at, point_at, spot }
+import ./page_helpers { choose_crossing, fail_at_the_cliffs, open_game, send_and_skip }
 import ./rules/fixtures { giants_stair, the_shallows }
 import ./rules/grid { Point, center, place_at }
 
@@ -48,4 +48,59 @@ test "every depth keeps its sign, over the goat, flag, volcano, sunlight, aim an
   })
 
   expect unclear == []
+}
+
+fn has_ink(tab: BrowserTab, at: Point) -> Bool {
+  [-3.0, -2.0, 2.0, 3.0].any(x => color_at(tab, at + Point { x }).r < 120)
+}
+
+test "a beach on either side of the goat has its height written on it only when that's asked for" {
+  tab = open_game()
+  (column, row) = each((4, 10), (1, 9))
+  beach = spot(tab, column, row, 1)
+  expect not has_ink(tab, beach)
+  tab.press("h")
+  wait(500ms)
+  expect has_ink(tab, beach)
+}
+
+// A line of pixels through each of three heights, which are two rows in front of the aim (8, 51).
+fn heights_by_the_cliffs(tab: BrowserTab) -> List<TestColor> {
+  camera = camera_of(tab, has_ruler: true)
+  List.filled_by(27, at => {
+    label = camera.project(center(place_at(13 + at / 9, 10)), 2.0)
+    color_at(tab, label + Point { x: F64(at % 9 - 4), y: -4.0 })
+  })
+}
+
+test "the aim's label leaves the heights beside the throw as they are" {
+  set_time_limit(180s)
+  tab = open_game(width: 1280, height: 800)
+  tab.set_reduced_motion(true)
+  tab.press("h")
+  fail_at_the_cliffs(tab)
+  tab.press("1")
+  wait(500ms)
+  beside_the_aim = heights_by_the_cliffs(tab)
+  tab.type("Strength", "0")
+  wait(500ms)
+  expect beside_the_aim == heights_by_the_cliffs(tab)
+}
+
+test "with the ruler on, the aim's label is written past the last row of heights" {
+  set_time_limit(120s)
+  tab = open_game(width: 1280, height: 800)
+  tab.press("h")
+
+  // A forecast marks the last row, and the label has to clear those marks too.
+  (has_forecast, past_front) = each((false, 21.0), (true, 28.0))
+  if not has_forecast { tab.press("f") }
+  camera = camera_of(tab, has_ruler: true)
+  for (row, last_row, past) in [(2, 0, -22.0), (12, 14, past_front)] {
+    point_at(tab, camera.project(center(place_at(10, row)), -6.0))
+    wait(1s)
+    label = camera.project(center(place_at(10, last_row)), -9.0) + Point { y: past }
+    across = List.filled_by(21, x => color_at(tab, label + Point { x: F64(x - 10) }))
+    expect across.any(ink => ink.g > 230) and across.any(paper => paper.g < 70)
+  }
 }

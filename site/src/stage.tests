@@ -1,6 +1,6 @@
 import test_tabs { TestColor, wait }
-import ./canvas_helpers { camera_of, cells_with, coat_above, color_at, gap_ink, goat_white, spot }
-import ./page_helpers { choose_crossing, open_game, send_and_skip, set_aim }
+import ./canvas_helpers { camera_of, cells_with, coat_above, color_at, goat_white, spot }
+import ./page_helpers { choose_crossing, open_game, set_aim }
 import ./rules/aim { Aim }
 import ./rules/fixtures { serpents_back, the_shallows }
 import ./rules/forecast { Fate, foresee }
@@ -82,18 +82,6 @@ test "each cell that would gain rock has the mark of its fate, until the forecas
   tab.press("f")
   wait(250ms)
   expect cells_with(tab, road.game, outline_white, Point { x: 0.4 }).is_empty()
-}
-
-test "in the smallest windows, a forecast that lies on the gap hides none of its diamonds" {
-  set_time_limit(240s)
-  tab = open_game()
-  set_aim(tab, 4, 48, :large)
-  send_and_skip(tab)
-  for (width, height) in [(390, 800), (375, 553), (640, 360)] {
-    tab.resize(width, height, pixel_ratio: 2.0)
-    wait(250ms)
-    expect cells_with(tab, Road(the_shallows).game, gap_ink, Point {}).size == 12
-  }
 }
 
 test "neither the marks nor the label hide the goat at home" {

@@ -1,3 +1,4 @@
+// Tests of the controls along the bottom of the page.
 import test_tabs { BrowserTab, css, wait }
 import ./canvas_helpers { spot }
 import ./page_helpers { open_game, text_of }
@@ -47,4 +48,16 @@ test "at any width, every control fits in its own box" {
     tab.resize(width, height)
     expect not tab.overflows_horizontally(css("html, .controls :is(div, label, button, .caption)"))
   }
+}
+
+test "the sliders and the size set up a throw" {
+  tab = open_game()
+  tab.type("Direction", "-30")
+  tab.type("Strength", "35")
+  expect text_of(tab, "#target, #direction, #strength") == "Target: 9 deep|30° left|35%"
+  tab.click("Whopper, 70 units")
+  tab.click("Lob")
+  tab.click("Spit, 10 units")
+  tab.click("Lob")
+  expect text_of(tab, "#reserve") == "190 of 270"
 }

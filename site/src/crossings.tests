@@ -1,3 +1,4 @@
+// Tests of winning stars, and of going from one crossing to another.
 import test_tabs { becomes_true, css, wait }
 import ./page_helpers { bridge_the_shallows, choose_crossing, lob_at, lob_by_aim, open_game, set_aim, text_of }
 import ./rules/grid { place_at }
@@ -46,13 +47,6 @@ test "choosing the open crossing keeps its game, and another leaves the blobs be
   tab.click("The Trench, 0 stars")
   wait(2s)
   expect text_of(tab, "#target, #reserve") == "Target: 9 deep|420 of 420"
-}
-
-test "a save that makes no sense opens the first crossing" {
-  tab = open_game()
-  tab.store(:local, "causeway", each("nonsense", `{"level":"Atlantis"}`))
-  tab.reload()
-  expect text_of(tab, "#level") == "The Shallows"
 }
 
 test "a road that's half built is still there after a look at another crossing" {

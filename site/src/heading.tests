@@ -1,3 +1,4 @@
+// Tests of the goals in the heading.
 import random
 import test_tabs { BrowserTab, css, wait }
 import ./page_helpers { choose_crossing, lob_by_aim, open_game }

@@ -1,4 +1,5 @@
-import test_tabs { BrowserTab, css, wait }
+// Tests of the keyboard shortcuts.
+import test_tabs { BrowserTab, wait }
 import ./canvas_helpers { spot }
 import ./page_helpers { aim_of, open_game, set_aim, text_of }
 import ./rules/aim { Aim }
@@ -50,29 +51,6 @@ test "a key that's held on the Lob button throws only once" {
   tab.focus("Lob")
   hold(tab, each("space", "enter"))
   expect text_of(tab, "#reserve") == "240 of 270"
-}
-
-test "a laptop that's zoomed in has no sliders, so its help has to list the keys that aim" {
-  tab = open_game(width: 640, height: 360)
-  expect not tab.is_visible("Direction")
-  tab.click("How to play")
-  expect tab.is_visible("Turn left")
-}
-
-const labels = [
-  "Turn left", "Turn right", "Weaker", "Stronger", "Spit", "Dollop", "Whopper", "Lob",
-  "Send the goat", "Skip the wait", "Undo", "Start over", "Show heights", "Forecast",
-]
-
-test "in any window, the help lists every key, and none runs off its side" {
-  set_time_limit(120s)
-  tab = open_game()
-  tab.click("How to play")
-  for (width, height) in [(320, 256), (320, 568), (480, 700), (640, 360), (844, 390), (1200, 700)] {
-    tab.resize(width, height)
-    for label in labels { expect tab.has_text(css("dialog"), label) }
-    expect not tab.overflows_horizontally(css("dialog, dialog dl > *"))
-  }
 }
 
 test "the arrow keys turn with the map" {

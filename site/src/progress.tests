@@ -1,3 +1,4 @@
+// Tests of saving, reloading and playing in two tabs.
 import json
 import random
 import test_tabs { BrowserTab, css, wait }
@@ -263,4 +264,11 @@ test "whatever two tabs do, a reload gives each crossing the road that was chang
     expect text_of(tab, "#reserve") == "{supply - 30 * roads[roads.size - 1]} of {supply}"
     expect tab.is_disabled("Undo") == (roads.size == 1)
   }
+}
+
+test "a save that makes no sense opens the first crossing" {
+  tab = open_game()
+  tab.store(:local, "causeway", each("nonsense", `{"level":"Atlantis"}`))
+  tab.reload()
+  expect text_of(tab, "#level") == "The Shallows"
 }

@@ -1,3 +1,4 @@
+// Tests of the report, and of the goat's footprints, which have to agree with it.
 import test_tabs { BrowserTab, css, wait }
 import ./canvas_helpers { cells_with, footprint_gold, sea }
 import ./page_helpers { load, lob_by_aim, open_game, send_and_skip, set_aim, text_of }

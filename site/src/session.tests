@@ -1,3 +1,4 @@
+// Tests of sending the goat, Undo and Start over.
 import random
 import test_tabs { wait }
 import ./canvas_helpers { click_at, color_at, footprint_gold, goat_white, spot }

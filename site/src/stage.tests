@@ -1,11 +1,10 @@
+// Tests of how the map is drawn: the reef, lava, rock, the target and the flag.
 import test_tabs { TestColor, wait }
-import ./canvas_helpers { camera_of, cells_with, coat_above, color_at, goat_white, spot }
-import ./page_helpers { choose_crossing, open_game, set_aim }
-import ./rules/aim { Aim }
-import ./rules/fixtures { serpents_back, the_shallows }
-import ./rules/forecast { Fate, foresee }
+import ./canvas_helpers { camera_of, click_at, color_at, point_at, spot }
+import ./page_helpers { choose_crossing, lob_at, open_game, text_of }
+import ./rules/aim { BlobSize }
+import ./rules/fixtures { serpents_back }
 import ./rules/grid { Point, center, columns, place_at, rows }
-import ./rules/road { Road }
 
 with test_tabs
 
@@ -58,43 +57,62 @@ test "in any window, each side of the map has a reef on the canvas, and its cell
   }
 }
 
-const ripple_blue = TestColor { r: 143, g: 243, b: 255, a: 255 }
-const outline_white = TestColor { r: 255, g: 255, b: 255, a: 255 }
-const column_green = TestColor { r: 196, g: 255, b: 112, a: 255 }
+test "a click turns a patch of sea into glowing lava, and then into gray rock" {
+  set_time_limit(120s)
+  tab = open_game()
 
-test "each cell that would gain rock has the mark of its fate, until the forecast is turned off" {
-  set_time_limit(240s)
-  road = Road(the_shallows)
-  foreseen =
-    foresee(road, Aim { direction: 4, strength: 48, size: :large }) else panic("there's lava")
-  tab = open_game(width: 1280, height: 800)
-  set_aim(tab, 4, 48, :large)
-  wait(250ms)
-  for (fate, ink, x) in [
-    (Fate.wet, ripple_blue, 0.38),
-    (Fate.dry, outline_white, 0.4),
-    (Fate.broad, column_green, 0.29),
-  ] {
-    expect cells_with(tab, road.game, ink, Point { x })
-      == foreseen.gains.filter(gain => gain.fate == fate).map(gain => gain.place)
-  }
-
+  // The forecast would mark the lava, which is going to be rock.
   tab.press("f")
-  wait(250ms)
-  expect cells_with(tab, road.game, outline_white, Point { x: 0.4 }).is_empty()
+  (bed, top) = (spot(tab, 12, 8, -2), spot(tab, 12, 8, 3))
+  water = color_at(tab, top)
+  expect water.g > water.r + 50
+
+  point_at(tab, bed)
+  expect text_of(tab, "#direction, #strength") == "10° right|41%"
+  click_at(tab, bed)
+  expect text_of(tab, "#reserve") == "240 of 270"
+  tab.type("Strength", "0")
+  wait(2s)
+  lava = color_at(tab, top)
+  expect lava.r > 240 and lava.b < 170
+  wait(7s)
+  rock = color_at(tab, top)
+  expect (rock.r - rock.g).abs() < 15 and rock.b > rock.r
 }
 
-test "neither the marks nor the label hide the goat at home" {
-  set_time_limit(180s)
-  tab = open_game(width: 390, height: 800)
-  tab.set_reduced_motion(true)
-  set_aim(tab, -40, 60, :large)
-  wait(250ms)
-  coat = coat_above(tab, spot(tab, 3, 9, 2))
-  expect coat.size >= 25
-  for (direction, strength) in [(70, 0), (70, 5), (45, 12), (30, 18)] {
-    set_aim(tab, direction, strength, :large)
-    wait(250ms)
-    expect coat.all(at => color_at(tab, at) == goat_white)
-  }
+test "a Spit is drawn as dark, slender columns, and a Whopper's middle as a pale, broad one" {
+  set_time_limit(120s)
+  (size, height, grain, darkest, palest) =
+    each((BlobSize.small, 2, "slender", 80, 101), (BlobSize.large, 3, "broad", 149, 184))
+  tab = open_game()
+  lob_at(tab, place_at(12, 8), size)
+  wait(10s)
+  expect text_of(tab, "#target") == "Target: {height} high, {grain}"
+  tab.type("Strength", "0")
+  wait(500ms)
+  expect darkest <= color_at(tab, spot(tab, 12, 8, height)).r <= palest
+}
+
+test "the cell that's marked is the one that the blob lands on" {
+  set_time_limit(120s)
+  tab = open_game()
+  bed = spot(tab, 10, 6, -4)
+  expect color_at(tab, bed + Point { x: 12.0 }).r < 60
+  tab.type("Direction", "0")
+  tab.type("Strength", "30")
+  wait(500ms)
+  expect color_at(tab, bed + Point { x: 12.0 }).r > 120
+  tab.click("Spit, 10 units")
+  expect text_of(tab, "#target") == "Target: 4 deep"
+  tab.click("Lob")
+  wait(3s)
+
+  // Each neighbor takes a unit, and the slope to the north takes one more, which leaves 3.
+  expect text_of(tab, "#target") == "Target: 1 deep"
+}
+
+test "the flag flies over the goal" {
+  tab = open_game()
+  cloth = color_at(tab, spot(tab, 19, 6, 3) + Point { x: 19.0, y: -65.0 })
+  expect (cloth.r, cloth.g, cloth.b) == (255, 201, 51)
 }

@@ -63,7 +63,7 @@ test "the goat adds no step in The Trench, where two more would save a climb of 
   expect stars > 0 and steps == 21 and climb == 7
 }
 
-test "a goat that fails at the cliffs walks as it did before it minded climbing" {
+test "a goat that fails at the cliffs walks a fixed path to their foot, and blames four cells" {
   trek = trek_of(after_the_goat(built(white_cliffs, throws_to_the_cliffs).game))
   expect trek.path == [210, 188, 189, 190, 191, 192, 193, 194, 195, 196, 197, 198, 199, 200]
   expect Set.of(trek.steep_steps.map(step => step.to)).size == 4

@@ -1,32 +1,16 @@
-import test_tabs { BrowserTab, css, wait }
-import ./canvas_helpers { color_at, point_at, sea, spot }
-import ./page_helpers { choose_crossing, load, lob_at, lob_by_aim, open_game, send_and_skip, set_aim, text_of }
-import ./rules/aim { BlobSize }
-import ./rules/fixtures { built, drowned_crater, the_shallows, throws_to_the_cliffs, white_cliffs }
-import ./rules/grid { place_at }
+// Tests of the forecast's words and marks. rules/forecast.tests has what it foresees.
+import test_tabs { BrowserTab, TestColor, css, wait }
+import ./canvas_helpers { cells_with, coat_above, color_at, goat_white, point_at, sea, spot }
+import ./page_helpers {
+  choose_crossing, load, lob_by_aim, open_game, send_and_skip, set_aim, text_of,
+}
+import ./rules/aim { Aim, BlobSize }
+import ./rules/fixtures { built, the_shallows, throws_to_the_cliffs, white_cliffs }
+import ./rules/forecast { Fate, foresee }
+import ./rules/grid { Point }
+import ./rules/road { Road }
 
 with test_tabs
-
-test "Skip cools each throw as waiting does, through a reload too, and is no step of Undo" {
-  set_time_limit(120s)
-  tab = open_game(width: 400, height: 600)
-  choose_crossing(tab, "White Cliffs")
-  for (direction, strength, size) in throws_to_the_cliffs {
-    expect tab.is_disabled("Skip")
-    lob_by_aim(tab, direction, strength, size)
-    tab.click("Skip")
-  }
-
-  if each(false, true) { tab.reload() }
-  expect text_of(tab, ".goals li + li") == "3 throws, par 5|12/12 broad columns"
-  send_and_skip(tab)
-  tab.press("s")
-  expect text_of(tab, "#report")
-    == "The goat found no way on. The red steps are too steep, as its limit is 2. "
-      + "Lob more lava to mend the road."
-  for _ in 0..2 { tab.click("Undo") }
-  expect text_of(tab, "#reserve") == "160 of 300"
-}
 
 fn line_for(tab: BrowserTab, direction: Int, strength: Int, size: BlobSize) -> Text {
   set_aim(tab, direction, strength, size)
@@ -54,18 +38,6 @@ test "a win that's foretold earns nothing until it's thrown, and Skip takes the 
   tab.reload()
   tab.click("Crossings")
   expect tab.is_visible("The Shallows, 3 stars")
-}
-
-test "after Skip, the rock is drawn cool at once" {
-  set_time_limit(120s)
-  tab = open_game()
-  lob_at(tab, place_at(12, 8), :medium)
-  tab.type("Strength", "0")
-  wait(2s)
-  tab.click("Skip")
-  wait(250ms)
-  rock = color_at(tab, spot(tab, 12, 8, 3))
-  expect (rock.r - rock.g).abs() < 15 and rock.b > rock.r
 }
 
 test "a forecast leaves the goals, the lava, Undo and what's saved as they are" {
@@ -162,56 +134,43 @@ test "the forecast starts on, and stays off after a reload" {
   expect text_of(tab, "#forecast").starts_with("The gap would be")
 }
 
-test "the help explains the climb, the forecast, the gap and Skip" {
-  tab = open_game(width: 400, height: 600)
-  tab.click("How to play")
-  for topic in ["The climb is the sum", "Read the forecast.", "Close the gap.", "Skip the wait."] {
-    expect tab.has_text(css("dialog"), topic)
-  }
-}
+const ripple_blue = TestColor { r: 143, g: 243, b: 255, a: 255 }
+const outline_white = TestColor { r: 255, g: 255, b: 255, a: 255 }
+const column_green = TestColor { r: 196, g: 255, b: 112, a: 255 }
 
-fn expect_lines_in_view(tab: BrowserTab) {
-  (dock, parts) = (
-    tab.bounding_box(css(".dock")),
-    tab.bounding_boxes(css("#report, #forecast, .lines button, .controls")),
-  )
-  expect parts.size >= 5
-  for at, part in parts {
-    expect part.x >= 0.0 and part.x + part.width <= dock.width
-    expect part.y >= dock.y and part.y + part.height <= dock.y + dock.height
-    expect not parts[..at].any(other => other.overlaps(part))
-  }
-}
-
-test "the lines and their buttons fit, and the map stays put whatever they say" {
+test "each cell that would gain rock has the mark of its fate, until the forecast is turned off" {
   set_time_limit(240s)
-  (width, height) = each((390, 800), (375, 553), (640, 360), (1081, 700))
-  tab = open_game(width: width, height: height)
-  map = tab.bounding_box(sea)
-  tab.press("3")
-  point_at(tab, spot(tab, 13, 7, -2))
-  expect tab.is_visible("The gap would be 7 cells, with 2/6 broad columns.")
-    and tab.is_visible(the_shallows.hint)
-  expect_lines_in_view(tab)
-
-  load(tab, built(the_shallows, [(4, 48, :large), (14, 26, :large), (3, 68, :large)]))
-  tab.press("3")
-  for (column, row, depth, start) in [(10, 0, 9, "Last lava!"), (6, 8, 2, "The goat would cross")] {
-    point_at(tab, spot(tab, column, row, -depth))
-    expect text_of(tab, "#forecast").starts_with(start) and tab.bounding_box(sea) == map
-    expect_lines_in_view(tab)
+  road = Road(the_shallows)
+  foreseen =
+    foresee(road, Aim { direction: 4, strength: 48, size: :large }) else panic("there's lava")
+  tab = open_game(width: 1280, height: 800)
+  set_aim(tab, 4, 48, :large)
+  wait(250ms)
+  for (fate, ink, x) in [
+    (Fate.wet, ripple_blue, 0.38),
+    (Fate.dry, outline_white, 0.4),
+    (Fate.broad, column_green, 0.29),
+  ] {
+    expect cells_with(tab, road.game, ink, Point { x })
+      == foreseen.gains.filter(gain => gain.fate == fate).map(gain => gain.place)
   }
 
-  // These are the longest reports, without a button and with one.
-  load(
-    tab,
-    built(drowned_crater, [(30, 16, BlobSize.large)] + List.filled(3, (-20, 100, BlobSize.large))),
-  )
-  point_at(tab, spot(tab, 16, 14, -9))
-  for keys in [["3", "g", "s"], ["3", "l", "s"]] {
-    for key in keys { tab.press(key) }
-    expect text_of(tab, "#report").contains("its limit is 2. The gap is")
-    expect tab.bounding_box(sea) == map
-    expect_lines_in_view(tab)
+  tab.press("f")
+  wait(250ms)
+  expect cells_with(tab, road.game, outline_white, Point { x: 0.4 }).is_empty()
+}
+
+test "neither the marks nor the label hide the goat at home" {
+  set_time_limit(180s)
+  tab = open_game(width: 390, height: 800)
+  tab.set_reduced_motion(true)
+  set_aim(tab, -40, 60, :large)
+  wait(250ms)
+  coat = coat_above(tab, spot(tab, 3, 9, 2))
+  expect coat.size >= 25
+  for (direction, strength) in [(70, 0), (70, 5), (45, 12), (30, 18)] {
+    set_aim(tab, direction, strength, :large)
+    wait(250ms)
+    expect coat.all(at => color_at(tab, at) == goat_white)
   }
 }

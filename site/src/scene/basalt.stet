@@ -44,7 +44,7 @@ fn seventh_of_cell(at: Int) -> List<Point> {
 }
 
 pub fn draw(brush: Brush, place: Place, cell: Cell, look: Look) {
-  top = brush.camera.project(center(place), look.height)
+  top = brush.camera.top_of(place, look)
   fall = fall_to(brush, place, look, cell.ground)
   if cell.lava == 0 {
     return draw_columns(brush, place, cell.grain, look, top, fall)
@@ -64,7 +64,7 @@ pub fn draw(brush: Brush, place: Place, cell: Cell, look: Look) {
 // The pixels from a cell's top down to a height, or to the sea if that comes first.
 fn fall_to(brush: Brush, place: Place, look: Look, height: Int) -> F64 {
   bottom = brush.camera.project(center(place), max(waterline, F64(height)))
-  max(0.0, bottom.y - brush.camera.project(center(place), look.height).y)
+  max(0.0, bottom.y - brush.camera.top_of(place, look).y)
 }
 
 fn draw_columns(brush: Brush, place: Place, grain: Grain, look: Look, top: Point, fall: F64) {

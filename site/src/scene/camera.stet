@@ -53,6 +53,11 @@ pub fn Camera.project(self, point: Point, height: F64) -> Point {
   @middle + @offset(point - map_middle) - Point { y: lift * unit_height * @relief * @scale }
 }
 
+// The middle of a cell's top, on the screen.
+pub fn Camera.top_of(self, place: Place, look: Look) -> Point {
+  @project(center(place), look.height)
+}
+
 pub fn Camera.canvas(self) -> Patch { Patch.around(@size / 2.0, @size) }
 
 pub fn Camera.horizon(self) -> F64 { @project(Point {}, waterline).y - @scale * 0.8 }
@@ -67,9 +72,9 @@ pub fn Camera.back_to_front(self) -> List<Place> {
 // The cell whose top or wall shows at a point on the screen.
 pub fn Camera.place_under(self, pointer: Point, cells: [Cell]) -> Place? {
   @back_to_front().last_where(place => {
-    height = Look(cells[place]).height
-    top = @project(center(place), height)
-    bottom = @project(center(place), if height > waterline { waterline } else { height })
+    look = Look(cells[place])
+    top = @top_of(place, look)
+    bottom = @project(center(place), if look.height > waterline { waterline } else { look.height })
 
     // A wall goes on a little way under the sea, down to the cell in front.
     closest = Point { x: top.x, y: pointer.y.clamp(top.y, bottom.y + @scale * 0.7) }

@@ -2,7 +2,7 @@
 import browser
 import math { pi }
 import ../rules/game { Game, ticks_per_hop }
-import ../rules/grid { Place, center }
+import ../rules/grid { Place }
 import ../rules/level { goat_home }
 import ./brush { Brush, xy }
 import ./camera { Camera }
@@ -36,8 +36,8 @@ fn hop_along(path: [Place], hops: F64) -> Hop {
 }
 
 pub fn draw(brush: Brush, game: Game, hop: Hop, looks: [Look]) {
-  start = brush.camera.project(center(hop.from), looks[hop.from].height)
-  end = brush.camera.project(center(hop.to), looks[hop.to].height)
+  start = brush.camera.top_of(hop.from, looks[hop.from])
+  end = brush.camera.top_of(hop.to, looks[hop.to])
 
   // It jumps for joy at the flag, and for another reason if lava reaches its home.
   is_dancing = game.is_won() or not game.seabed.cells[hop.to].is_cool()
@@ -53,7 +53,7 @@ pub fn draw(brush: Brush, game: Game, hop: Hop, looks: [Look]) {
 
 // This leaves room for it to leap.
 pub fn home_patch(camera: Camera, looks: [Look]) -> Patch {
-  foot = camera.project(center(goat_home), looks[goat_home].height)
+  foot = camera.top_of(goat_home, looks[goat_home])
   Patch.around(foot + xy(0.06, -0.6) * camera.scale, xy(1.0, 1.4) * camera.scale)
 }
 
@@ -61,7 +61,7 @@ pub fn home_patch(camera: Camera, looks: [Look]) -> Patch {
 fn stuck_scale(camera: Camera) -> F64 { max(camera.scale, 26.0) }
 
 pub fn stuck_patch(camera: Camera, place: Place, look: Look) -> Patch {
-  (foot, scale) = (camera.project(center(place), look.height), stuck_scale(camera))
+  (foot, scale) = (camera.top_of(place, look), stuck_scale(camera))
   Patch.around(foot + xy(0.06, -0.42) * scale, xy(1.0, 1.04) * scale)
 }
 
@@ -71,7 +71,7 @@ pub fn draw_stuck(brush: Brush, place: Place, look: Look, patch: Patch) {
   (camera, scale) = (brush.camera, stuck_scale(brush.camera))
   moved = patch.middle() - stuck_patch(camera, place, look).middle()
   brush.disc(patch.middle(), 0.6 * scale, "#0c1a2e90")
-  brush.figure(camera.project(center(place), look.height) + moved, () => {
+  brush.figure(camera.top_of(place, look) + moved, () => {
     brush.pen.translate(0.0, 0.05)
     brush.pen.scale(1.1 * scale / camera.scale, 1.1 * scale / camera.scale)
     draw_body(brush, 0.0)
@@ -111,7 +111,7 @@ fn draw_head(brush: Brush, is_refusing: Bool = false) {
 
 pub fn draw_flag(brush: Brush, goal: Place, look: Look) {
   flutter = 0.05 * (brush.seconds * 4.0).sin()
-  brush.figure(brush.camera.project(center(goal), look.height), () => {
+  brush.figure(brush.camera.top_of(goal, look), () => {
     brush.oval(xy(0.0, 0.0), xy(0.36, 0.22), "#ffe06a80")
     brush.pen.translate(0.2, -0.12)
     brush.pen.scale(1.15, 1.2)

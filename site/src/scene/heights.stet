@@ -1,7 +1,7 @@
 // Writes each cell's height on it, as on a sailor's chart.
 import browser
 import ../rules/cell { Cell }
-import ../rules/grid { Place, cell_count, center }
+import ../rules/grid { Place, cell_count }
 import ./brush { Brush, xy }
 import ./camera { Camera }
 import ./looks { Look }
@@ -13,7 +13,7 @@ fn letter_size(camera: Camera) -> F64 { max(10.0, camera.scale * 0.27).round() }
 pub fn whole_patch(camera: Camera, looks: [Look]) -> Patch {
   var low = camera.middle, high = camera.middle
   for place in 0..cell_count {
-    at = camera.project(center(place), looks[place].height)
+    at = camera.top_of(place, looks[place])
     low = xy(min(low.x, at.x), min(low.y, at.y))
     high = xy(max(high.x, at.x), max(high.y, at.y))
   }
@@ -47,7 +47,7 @@ pub fn draw(brush: Brush, cells: [Cell], looks: [Look], inks: Map<Place, Text>) 
 
 // Anything may be behind a height, so each has a dark edge of its own.
 fn write(brush: Brush, place: Place, label: Str, look: Look, ink: Str) {
-  at = brush.camera.project(center(place), look.height)
+  at = brush.camera.top_of(place, look)
   brush.pen.stroke_text(label, at.x, at.y)
   brush.pen.fill_style = ink
   brush.pen.fill_text(label, at.x, at.y)

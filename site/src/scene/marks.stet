@@ -2,7 +2,7 @@
 import math { pi }
 import ../rules/cell { Cell }
 import ../rules/forecast { Fate, Gain }
-import ../rules/grid { Place, Point, center }
+import ../rules/grid { Place, Point }
 import ./brush { Brush, xy }
 import ./camera { Camera }
 import ./looks { Look }
@@ -29,17 +29,13 @@ pub fn inks(gains: [Gain], gap: [Place]) -> Map<Place, Text> {
   found
 }
 
-fn top_of(camera: Camera, place: Place, looks: [Look]) -> Point {
-  camera.project(center(place), looks[place].height)
-}
-
 // The room that any mark on this cell takes up.
 pub fn patch_of(camera: Camera, place: Place, looks: [Look]) -> Patch {
-  Patch.around(top_of(camera, place, looks), xy(1.0, camera.slant) * camera.scale)
+  Patch.around(camera.top_of(place, looks[place]), xy(1.0, camera.slant) * camera.scale)
 }
 
 fn diamond(camera: Camera, place: Place, looks: [Look]) -> List<Point> {
-  top = top_of(camera, place, looks)
+  top = camera.top_of(place, looks[place])
   List.filled_by(4, at => top + camera.offset(Point.at_angle(pi * F64(at) / 2.0) * diamond_reach))
 }
 
@@ -49,7 +45,7 @@ fn outline_width(camera: Camera) -> F64 { max(1.3, camera.scale * 0.05) }
 // it's the one with the nearest middle.
 pub fn diamond_under(camera: Camera, pointer: Point, gap: [Place], cells: [Cell]) -> Place? {
   nearest = gap
-    .map(place => (place, pointer - camera.project(center(place), Look(cells[place]).height)))
+    .map(place => (place, pointer - camera.top_of(place, Look(cells[place]))))
     .filter(((_, from_middle)) => is_on_diamond(camera, from_middle))
     .min_by(((_, from_middle)) => from_middle.length())
   nearest.map(((place, _)) => place)
@@ -80,7 +76,7 @@ pub fn draw_gains(brush: Brush, gains: [Gain], looks: [Look]) {
   claim every gain in gains { draw_gain(gain: gain) called }
 
   for gain in gains {
-    draw_gain(brush, gain, top_of(brush.camera, gain.place, looks))
+    draw_gain(brush, gain, brush.camera.top_of(gain.place, looks[gain.place]))
   }
 }
 

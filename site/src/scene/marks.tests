@@ -23,7 +23,8 @@ test "where two diamonds overlap, the nearest middle wins" {
   cells[middle].ground = -9
   looks = cells.map(cell => Look(cell))
   gap: List<Place> = [middle, middle + 1]
-  (deep, awash) = (top_of(camera, middle, looks), top_of(camera, middle + 1, looks))
+  (deep, awash) =
+    (camera.top_of(middle, looks[middle]), camera.top_of(middle + 1, looks[middle + 1]))
   for (share, nearest) in [(0.0, middle), (0.45, middle), (0.55, middle + 1), (1.0, middle + 1)] {
     pointer = deep + (awash - deep) * share
     expect gap.all(place => diamond_under(camera, pointer, [place], cells) == place)

@@ -222,7 +222,7 @@ fn Picture.draw_firelight(self, brush: Brush) {
   for place in 0..cell_count {
     look = @looks[place]
     if look.heat < 0.25 { continue }
-    at = brush.camera.project(center(place), look.height)
+    at = brush.camera.top_of(place, look)
     brush.glow(at, brush.camera.scale * 1.4, hex(0xff3808), (look.heat - 0.25) * 0.3)
   }
 

@@ -35,7 +35,7 @@ pub fn draw_aim(brush: Brush, aim: Aim, has_forecast: Bool, looks: [Look], label
 
   // A forecast's marks show the spread better than a ring does.
   if not has_forecast { brush.ring(end, usual_spread(aim.size), "#ffe2a8a0") }
-  draw_target(brush, brush.camera.project(center(landing), looks[landing].height), has_forecast)
+  draw_target(brush, brush.camera.top_of(landing, looks[landing]), has_forecast)
   if label is some(fitted) { fitted.draw(brush) }
 }
 

@@ -1,7 +1,7 @@
 // What the goat's try has shown: the way that it went, and the steps that were too steep.
 import ../rules/game { Game, ticks_per_hop }
 import ../rules/goat { SteepStep }
-import ../rules/grid { Place, Point, center }
+import ../rules/grid { Place }
 import ./brush { Brush, xy }
 import ./camera { Camera }
 import ./color { hex }
@@ -19,7 +19,7 @@ pub fn walked(game: Game) -> List<Place> {
 }
 
 pub fn draw_footprint(brush: Brush, place: Place, look: Look) {
-  brush.figure(brush.camera.project(center(place), look.height), () => {
+  brush.figure(brush.camera.top_of(place, look), () => {
     brush.oval(xy(0.0, 0.0), xy(0.17, 0.125), "#24172390")
     brush.oval(xy(0.0, 0.0), xy(0.13, 0.09), "#ffd75e")
   })
@@ -67,10 +67,10 @@ pub fn lay_out_tags(
   var tags = List<Tag>()
   for place, rise in rises {
     size = xy(0.8 + 0.75 * F64(tag_text(rise).char_count()), 1.5) * letter_size(camera)
-    wanted = Patch.around(top_of(camera, place, looks), size)
+    wanted = Patch.around(camera.top_of(place, looks[place]), size)
     other_cells = rises.keys()
       .filter(other => other != place)
-      .map(other => Patch.around(top_of(camera, other, looks), xy(6.0, 6.0)))
+      .map(other => Patch.around(camera.top_of(other, looks[other]), xy(6.0, 6.0)))
     patch = wanted.moved_clear(camera.canvas(), taken + other_cells + tags.map(tag => tag.patch))
       else wanted
     tags.push(Tag { place, rise, patch })
@@ -79,23 +79,19 @@ pub fn lay_out_tags(
   tags
 }
 
-fn top_of(camera: Camera, place: Place, looks: [Look]) -> Point {
-  camera.project(center(place), looks[place].height)
-}
-
 fn letter_size(camera: Camera) -> F64 { (camera.scale * 0.32).clamp(10.0, 14.0) }
 
 // A line leads from each cell to its tag, which hides it unless the tag has had to move.
 pub fn draw_red_cells(brush: Brush, tags: [Tag], looks: [Look]) {
   pulse = 0.45 + 0.15 * (brush.seconds * 4.0).sin()
   for tag in tags {
-    outline = brush.hexagon(top_of(brush.camera, tag.place, looks), size: 0.92)
+    outline = brush.hexagon(brush.camera.top_of(tag.place, looks[tag.place]), size: 0.92)
     brush.fill(outline, hex(0xff2d55).css(opacity: pulse))
     brush.line(outline, "#ff2d55", 2.0, is_closed: true)
   }
 
   for tag in tags {
-    top = top_of(brush.camera, tag.place, looks)
+    top = brush.camera.top_of(tag.place, looks[tag.place])
     brush.line([top, tag.patch.middle()], tag_color, 1.5)
     brush.disc(top, 2.5, tag_color)
   }

@@ -1,9 +1,14 @@
 // Tests of what's drawn when the goat fails: the goat, the red cells and tags, and the diamonds.
 import test_tabs { BoundingBox, BrowserTab, css, wait }
 import ./canvas_helpers { camera_of, cells_with, coat_above, coat_in, color_at, gap_ink, spot }
-import ./page_helpers { choose_crossing, fail_at_the_cliffs, load, lob_at, open_game, send_and_skip, set_aim, text_of }
+import ./page_helpers {
+  choose_crossing, fail_at_the_cliffs, load, lob_at, open_game, send_and_skip, set_aim, text_of,
+}
 import ./rules/aim { Aim }
-import ./rules/fixtures { after_the_goat, built, giants_stair, the_shallows, the_trench, throws_to_the_cliffs, trek_of, white_cliffs }
+import ./rules/fixtures {
+  after_the_goat, built, giants_stair, the_shallows, the_trench, throws_to_the_cliffs, trek_of,
+  white_cliffs,
+}
 import ./rules/game { Game }
 import ./rules/gap { revealed }
 import ./rules/grid { Point, center, place_at }

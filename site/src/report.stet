@@ -3,7 +3,7 @@ import ./session
 import ./words
 
 pub view Report(on.show_crossings) {
-  live has_failed = session.game.verdict() is some(trek) and not trek.has_crossed
+  live has_failed = session.game.has_failed()
 
   <div class="report" class.won={session.game.is_won()} class.failed={@has_failed}>
     <p id="report" role="status">{words.report(session.game, session.gap_cells.size)}</p>

@@ -16,7 +16,7 @@ pub data Gain { place: Place, fate: Fate }
 pub data Forecast { ending: Game, gains: List<Gain>, gap: List<Place> }
 
 // The goat would fail, with no lava left to mend the road.
-pub fn Forecast.is_dead_end(self) -> Bool { @ending.reserve == 0 and not @ending.is_won() }
+pub fn Forecast.is_dead_end(self) -> Bool { @ending.reserve == 0 and @ending.has_failed() }
 
 pub fn foresee(take road: Road, aim: Aim) -> Forecast? {
   spec now = (old road).game

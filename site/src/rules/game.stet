@@ -50,10 +50,10 @@ pub fn Game.verdict(self) -> Trek? {
 
 pub fn Game.is_won(self) -> Bool { @stage is :judged(trek) and trek.has_crossed }
 
+pub fn Game.has_failed(self) -> Bool { @stage is :judged(trek) and not trek.has_crossed }
+
 // A goat that was sent too early comes home when the next blob is thrown.
-pub fn Game.can_throw(self) -> Bool {
-  @reserve > 0 and (@stage is :building or (@stage is :judged(trek) and not trek.has_crossed))
-}
+pub fn Game.can_throw(self) -> Bool { @reserve > 0 and (@stage is :building or @has_failed()) }
 
 // The last blob is whatever is left, if that's less than the size that was chosen.
 pub fn Game.throw(edit self, aim: Aim) {

@@ -56,7 +56,7 @@ pub fn revealed(game: Game) -> List<Place> {
   // Nobody is sent to fill a cell that's dry already.
   claim every place in result { not game.seabed.cells[place].is_dry() }
 
-  if game.verdict() is none or game.is_won() { return [] }
+  if not game.has_failed() { return [] }
   route = cheapest(game.seabed, goat_home, game.level.goal)
     else panic("the volcano never cuts the goat off from the flag")
   route.chain.filter(place => not game.seabed.cells[place].is_dry())

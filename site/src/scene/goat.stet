@@ -25,7 +25,7 @@ pub fn current_hop(game: Game, tick_share: F64) -> Hop {
 
 // Where the goat stopped, if it has failed.
 pub fn stuck_at(game: Game) -> Place? {
-  if game.stage is :judged(trek) and not trek.has_crossed { trek.path.last() } else { none }
+  if game.has_failed() { game.verdict()?.path.last() } else { none }
 }
 
 fn hop_along(path: [Place], hops: F64) -> Hop {

@@ -9,7 +9,7 @@ import ./scene/looks { Look }
 pub const sea = css("canvas")
 pub const goat_white = TestColor { r: 255, g: 250, b: 240, a: 255 }
 pub const footprint_gold = TestColor { r: 255, g: 215, b: 94, a: 255 }
-pub const gap_ink = TestColor { r: 26, g: 16, b: 51, a: 255 }
+pub const diamond_inside = TestColor { r: 26, g: 16, b: 51, a: 255 }
 
 pub fn camera_of(tab: BrowserTab, has_ruler: Bool = false) -> Camera {
   box = tab.bounding_box(sea)

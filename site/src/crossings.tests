@@ -1,6 +1,8 @@
 // Tests of winning stars, and of going from one crossing to another.
 import test_tabs { becomes_true, css, wait }
-import ./page_helpers { bridge_the_shallows, choose_crossing, lob_at, lob_by_aim, open_game, set_aim, text_of }
+import ./page_helpers {
+  bridge_the_shallows, choose_crossing, lob_at, lob_by_aim, open_game, set_aim, text_of,
+}
 import ./rules/grid { place_at }
 
 with test_tabs

@@ -1,6 +1,8 @@
 // Tests of what's drawn when the goat fails: the goat, the red cells and tags, and the diamonds.
 import test_tabs { BoundingBox, BrowserTab, css, wait }
-import ./canvas_helpers { camera_of, cells_with, coat_above, coat_in, color_at, gap_ink, spot }
+import ./canvas_helpers {
+  camera_of, cells_with, coat_above, coat_in, color_at, diamond_inside, spot,
+}
 import ./page_helpers {
   choose_crossing, fail_at_the_cliffs, load, lob_at, open_game, send_and_skip, set_aim, text_of,
 }
@@ -162,7 +164,7 @@ test "a gap is counted and marked, through a reload too, until the next throw" {
   for _ in 0..2 {
     expect text_of(tab, "#report")
       == "The goat ran out of dry road. The gap is 5 cells. Lob more lava to mend the road."
-    marked = cells_with(tab, road.game, gap_ink, Point {})
+    marked = cells_with(tab, road.game, diamond_inside, Point {})
     expect marked.size == 5 and marked == revealed(after_the_goat(road.game)).sorted()
     tab.reload()
     wait(500ms)
@@ -170,7 +172,7 @@ test "a gap is counted and marked, through a reload too, until the next throw" {
 
   tab.click("Lob")
   wait(250ms)
-  expect cells_with(tab, road.game, gap_ink, Point {}).is_empty()
+  expect cells_with(tab, road.game, diamond_inside, Point {}).is_empty()
 }
 
 test "in the smallest windows, a forecast that lies on the gap hides none of its diamonds" {
@@ -181,6 +183,6 @@ test "in the smallest windows, a forecast that lies on the gap hides none of its
   for (width, height) in [(390, 800), (375, 553), (640, 360)] {
     tab.resize(width, height, pixel_ratio: 2.0)
     wait(250ms)
-    expect cells_with(tab, Road(the_shallows).game, gap_ink, Point {}).size == 12
+    expect cells_with(tab, Road(the_shallows).game, diamond_inside, Point {}).size == 12
   }
 }

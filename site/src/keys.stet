@@ -7,7 +7,7 @@ import ./rules/aim { BlobSize }
 import ./session
 import ./stage
 
-pub type Move =
+pub type Shortcut =
   | turn(Int)
   | push(Int)
   | choose(BlobSize)
@@ -20,7 +20,7 @@ pub type Move =
   | forecast
 
 // The arrows turn with the map. On a tall one the volcano faces down, so its right is on the left.
-pub live commands: List<Command<Move>> = [
+pub live commands: List<Command<Shortcut>> = [
   Command { id: :turn(-2), label: "Turn left", keys: if stage.is_tall { "right" } else { "up" } },
   Command { id: :turn(2), label: "Turn right", keys: if stage.is_tall { "left" } else { "down" } },
   Command { id: :push(-2), label: "Weaker", keys: if stage.is_tall { "up" } else { "left" } },
@@ -40,11 +40,11 @@ pub live commands: List<Command<Move>> = [
 var listener = Listener()
 
 pub fn press(event: KeyEvent) {
-  move = @listener.press(event, @commands) else return
+  shortcut = @listener.press(event, @commands) else return
 
   // Holding a key sweeps the aim, but doesn't empty the volcano.
-  if event.repeat and move is not (:turn(_) | :push(_)) { return }
-  match move {
+  if event.repeat and shortcut is not (:turn(_) | :push(_)) { return }
+  match shortcut {
     :turn(degrees) => aiming.steer(aiming.aim.nudged(turn: degrees))
     :push(percent) => aiming.steer(aiming.aim.nudged(push: percent))
     :choose(size) => aiming.choose_size(size)

@@ -3,7 +3,10 @@ import test_tabs { BrowserTab, css, wait }
 import ./canvas_helpers { cells_with, footprint_gold, sea }
 import ./page_helpers { load, lob_by_aim, open_game, send_and_skip, set_aim, text_of }
 import ./rules/aim { BlobSize }
-import ./rules/fixtures { after_the_goat, built, drowned_crater, giants_stair, serpents_back, strait, the_shallows, the_trench, trek_of, white_cliffs }
+import ./rules/fixtures {
+  after_the_goat, built, drowned_crater, giants_stair, serpents_back, strait, the_shallows,
+  the_trench, trek_of, white_cliffs,
+}
 import ./rules/game { Game }
 import ./rules/grid { Place, Point, cell_count, neighbors }
 import ./rules/level { Level, goat_home }

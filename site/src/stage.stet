@@ -12,7 +12,7 @@ import ./scene/picture { Picture }
 import ./session
 import ./words
 
-// A hidden tab gets no frames, so a longer gap than this counts as a pause.
+// A hidden tab gets no frames, so a longer wait than this counts as a pause.
 const longest_frame_ms = 250.0
 
 // Whether the map was last drawn with its road running down the screen.

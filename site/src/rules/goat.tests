@@ -76,6 +76,6 @@ test "on rough ground, it gets as near to the flag as it can" (seed: u16, goal: 
   var cells = rough(seed, 0, 7)
   cells[middle].ground = 4
   end = try_crossing(Seabed(cells), middle, goal).path.last() else panic("a path has a start")
-  gap = (center(end) - center(goal)).length()
-  for place in flood(cells, middle) { expect gap <= (center(place) - center(goal)).length() }
+  distance = (center(end) - center(goal)).length()
+  for place in flood(cells, middle) { expect distance <= (center(place) - center(goal)).length() }
 }

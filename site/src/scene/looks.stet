@@ -33,5 +33,5 @@ pub fn glide(edit looks: List<Look>, cells: [Cell], seconds: F64) {
   }
 }
 
-// The share of a gap that closes in some time, which is the same at any frame rate.
+// The share of a difference that closes in some time, which is the same at any frame rate.
 pub fn eased(rate: F64, seconds: F64) -> F64 { 1.0 - (-rate * seconds).exp() }

@@ -10,7 +10,11 @@ import ./patch { Patch }
 
 // This sets a pale mark off from sand, shallows and lava.
 const shade = "#0c1a2eb0"
-const gap_ink = "#ffee33"
+
+const diamond_outline = "#ffee33"
+
+// This is dark, so that a height can be read on it.
+const diamond_inside = "#1a1033"
 
 // From a diamond's middle to each of its corners, in cells.
 const diamond_reach = 0.3
@@ -25,7 +29,7 @@ table ink_of(fate: Fate) -> Str {
 pub fn inks(gains: [Gain], gap: [Place]) -> Map<Place, Text> {
   var found = Map<Place, Text>()
   for gain in gains { found[gain.place] = ink_of(gain.fate) }
-  for place in gap { found[place] = gap_ink }
+  for place in gap { found[place] = diamond_outline }
   found
 }
 
@@ -58,16 +62,18 @@ fn is_on_diamond(camera: Camera, from_middle: Point) -> Bool {
   past_side <= outline_width(camera) / 2.0
 }
 
-// A diamond is dark inside, so that a height can be read on it.
 pub fn draw_gap(brush: Brush, gap: [Place], looks: [Look]) {
-  for place in gap { brush.fill(diamond(brush.camera, place, looks), "#1a1033") }
+  for place in gap {
+    brush.fill(diamond(brush.camera, place, looks), diamond_inside)
+  }
+
   outline_gap(brush, gap, looks)
 }
 
 pub fn outline_gap(brush: Brush, gap: [Place], looks: [Look]) {
   width = outline_width(brush.camera)
   for place in gap {
-    brush.line(diamond(brush.camera, place, looks), gap_ink, width, is_closed: true)
+    brush.line(diamond(brush.camera, place, looks), diamond_outline, width, is_closed: true)
   }
 }
 

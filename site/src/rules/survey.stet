@@ -147,9 +147,7 @@ pub proof fn has_distance_just_if_in_reach(
     traces_back(seabed, distances, start, end, distance)
   } else {
     // Any chain to this cell would have given it a distance.
-    prove every walk: Walk { not is_chain(seabed, walk.chain, start, end) } by {
-      no_chain_is_shorter(seabed, distances, walk.chain, start, end)
-    }
+    prove every walk: Walk { not is_chain(seabed, walk.chain, start, end) }
   }
 }
 
